@@ -1,0 +1,85 @@
+// Turns pasted text into a sheet.
+import csv
+import ./sheet { Row, Sheet }
+
+// Finding groups compares every pair of columns, so a much wider sheet would stall the page.
+pub const max_columns = 200
+
+pub type Problem =
+  | empty
+  | no_rows
+  | not_text
+  | too_wide(columns: Int)
+  | bad_quote(line: Int)
+  | long_row(line: Int, cells: Int, expected: Int)
+
+pub fn Problem.message(self) -> Text {
+  match self {
+    :empty => "There's nothing here yet. Paste a sheet, or try a sample."
+    :no_rows => "That's only one line. A sheet needs its column names, and then some rows."
+    :not_text => "That isn't plain text. Copy the cells from your spreadsheet, or save it as CSV."
+    :too_wide(columns) => "That has {columns} columns, and this page takes up to {max_columns}."
+    :bad_quote(line) => "Line {line} has a quotation mark that isn't closed where its cell ends."
+    :long_row(line, cells, expected) => "Line {line} has {cells} cells, but the first line has {expected}. A cell that contains the separator needs quotation marks round it."
+  }
+}
+
+// A sheet, and what had to be done to make it a rectangle.
+pub data Reading { sheet: Sheet, blank_rows: Int = 0, short_rows: Int = 0 }
+
+data Line { number: Int, cells: Row }
+
+// Reads cells that are separated by tabs, commas, semicolons or bars.
+pub fn read(text: Str, has_headers: Bool = true) -> Reading fails Problem {
+  if text.has(0) { fail Problem.not_text }
+
+  var lines = split_lines(text)
+  line_count = lines.size
+  lines.retain(line => used_width(line.cells) > 0)
+  first = lines.first() else fail Problem.empty
+  if has_headers and lines.size == 1 { fail Problem.no_rows }
+
+  // A spreadsheet often exports empty columns after the last real one.
+  width = min(first.cells.size, lines.map(line => used_width(line.cells)).max() else 0)
+  if width > max_columns { fail Problem.too_wide(width) }
+
+  body = lines[if has_headers { 1 } else { 0 }..]
+  headers = List.filled_by(width, column => {
+    header = first.cells[column].trim()
+    if has_headers and not header.is_empty() { Text(header) } else { "Column {column + 1}" }
+  })
+
+  Reading {
+    sheet: Sheet.of(headers, body.map(line => fit(line, width))) else panic("each row was fitted"),
+    blank_rows: line_count - lines.size,
+    short_rows: body.count(line => line.cells.size < width),
+  }
+}
+
+fn split_lines(text: Str) -> List<Line> fails Problem {
+  // A text field makes the same change, so a file reads just as its pasted text would.
+  plain = text.replace("\r\n", "\n").replace("\r", "\n")
+  separator = csv.guess_separator(plain)
+  leniency = csv.Leniency { quotes: :allow_stray, trim_around_quotes: separator != '\t' }
+  repaired = csv.repair(plain, separator, leniency)
+
+  var reader = csv.reader(repaired, separator), lines = List<Line>()
+  while (reader.next() catch error { fail Problem.bad_quote(error.line) }) {
+    lines.push(Line { number: reader.line, cells: reader.row })
+  }
+
+  lines
+}
+
+// How many cells there are, leaving out the blank ones at the end.
+fn used_width(cells: [Text]) -> Int {
+  last = cells.find_last_where(cell => not cell.is_blank()) else return 0
+  last + 1
+}
+
+// Pads a short row. A long one is refused, since cutting it would lose data.
+fn fit(line: Line, width: Int) -> Row fails Problem {
+  used = used_width(line.cells)
+  if used > width { fail Problem.long_row(line.number, used, width) }
+  List.filled_by(width, column => Text(line.cells.get(column) else ""))
+}

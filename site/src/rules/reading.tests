@@ -1,0 +1,53 @@
+import csv
+
+test "tabs, commas and semicolons all separate cells" {
+  separator = each("\t", ",", ";")
+  sheet = read("Name{separator}Zip\r\nAda{separator}02134\r\n").sheet
+  expect sheet.headers == ["Name", "Zip"]
+  expect sheet.rows == [["Ada", "02134"]]
+}
+
+test "a quoted cell keeps its commas, quotes and line breaks" {
+  sheet = read("Name,Address\nAda,\"1 Mill Rd,\r\n\"\"The Barn\"\"\"").sheet
+  expect sheet.rows == [["Ada", "1 Mill Rd,\n\"The Barn\""]]
+}
+
+test "a stray quote is part of its cell" {
+  sheet = read("Item\tSize\nPipe\t12\" long\n\"Chef\" knife\t8").sheet
+  expect sheet.rows == [["Pipe", "12\" long"], ["\"Chef\" knife", "8"]]
+}
+
+test "short rows are padded, and empty rows and trailing columns are left out" {
+  reading = read("a,b,c,,\n1,2,3,,\n,,,,\n4\n")
+  expect reading.sheet.rows == [["1", "2", "3"], ["4", "", ""]]
+  expect (reading.blank_rows, reading.short_rows) == (1, 1)
+}
+
+test "a column with no name is numbered" {
+  expect read("a,,c\n1,2,3").sheet.headers == ["a", "Column 2", "c"]
+
+  sheet = read("1,2\n3,4", has_headers: false).sheet
+  expect sheet.headers == ["Column 1", "Column 2"] and sheet.rows.size == 2
+}
+
+expect read(" \n\n") fails :empty
+expect read("a,b\n") fails :no_rows
+expect read("a,b\n1,\u{0}") fails :not_text
+expect read("a,b\n1,2\n\n3,4,5") fails :long_row(4, 3, 2)
+expect read("a,b\n1,2\n3,\"4") fails :bad_quote(3)
+expect read("{"a,".repeat(200)}a\n1,2") fails :too_wide(201)
+
+test "what a spreadsheet writes is read back" (cells: List<(Text, Text)>) {
+  rows: List<Row> = cells.map(((a, b)) => ["x{plain(a)}", plain(b)])
+  var writer = csv.Writer.for_programs('\t')
+  writer.write_row(["First", "Second"])
+  for row in rows { writer.write_row(row) }
+  if not rows.is_empty() { expect read(writer.take_text()).sheet.rows == rows }
+}
+
+test "any text is read or refused" (text: Text) {
+  _ = read(text) catch _ { return }
+}
+
+// A NUL is refused, and a CR becomes a line feed. Other tests cover both.
+fn plain(text: Str) -> Text { text.replace("\u{0}", "").replace("\r", "") }

@@ -1,0 +1,28 @@
+// A spreadsheet, as a rectangle of text. An empty cell is "", which becomes NULL in a database.
+
+pub type Row = List<Text>
+
+pub type Sheet { pub readonly headers: List<Text>, pub readonly rows: List<Row> }
+  claim every row in @rows { row.size == @headers.size }
+
+// Returns none unless every row has one cell for each header.
+pub fn Sheet.of(take headers: List<Text>, take rows: List<Row>) -> Sheet? {
+  claim if result is some(sheet) { sheet.headers == headers and sheet.rows == rows }
+
+  if rows.any(row => row.size != headers.size) { return none }
+  Sheet { headers, rows }
+}
+
+pub fn Sheet.empty() -> Sheet { Sheet { headers: [], rows: [] } }
+
+pub fn Sheet.width(self) -> Size { @headers.size }
+
+// One column's cells, from top to bottom.
+pub fn Sheet.column(self, column: Size) -> List<Text> {
+  require column < @headers.size
+
+  @rows.map(row => row[column])
+}
+
+// The cells that a row has in some of its columns.
+pub fn pick(row: [Text], columns: [Size]) -> Row { columns.map(column => row[column]) }
