@@ -1,0 +1,68 @@
+fn typed(cells: List<Text>, chosen: Kind? = none) -> (Kind, List<Text>) {
+  column = type_column(cells, chosen)
+  (column.kind, column.cells)
+}
+
+expect typed(["12", "", "-3", "1,200", "0"]) == (:integer, ["12", "", "-3", "1200", "0"])
+expect typed(["$1,200.5", "-$0.25", "7"]) == (:decimal, ["1200.50", "-0.25", "7.00"])
+expect typed(["12,5 €", "1.200,75 €"]) == (:decimal_comma, ["12.50", "1200.75"])
+expect typed(["-0.0", "0"]) == (:decimal, ["0.0", "0.0"])
+expect typed(["Yes", "n", "", "TRUE"]) == (:boolean, ["true", "false", "", "true"])
+expect typed(["2024-02-29"]) == (:date, ["2024-02-29"])
+expect typed(["13/01/2026", "2.3.2026"]) == (:date_day_first, ["2026-01-13", "2026-03-02"])
+expect typed(["1/13/2026", "2026-05-06"]) == (:date_month_first, ["2026-01-13", "2026-05-06"])
+expect typed(["2026-03-04T09:30"]) == (:timestamp, ["2026-03-04 09:30:00"])
+
+test "one code keeps its whole column as text, whatever is chosen" {
+  cells: List<Text> = ["94107", each("02134", "00", "-007", "01.10", "$007")]
+  chosen = each(none, some(Kind.integer), some(Kind.decimal), some(Kind.decimal_comma))
+  expect typed(cells, chosen: chosen) == (:text, cells)
+}
+
+test "what a database would change or refuse stays text" {
+  cells: List<Text> = each(
+    ["+15551234567"],
+    ["$5", "€5"],
+    ["1234567890123456789"],
+    ["12345678901234.5", "0.25"],
+    ["1e5"],
+    ["5%"],
+    ["5."],
+    ["1,23,456"],
+    ["NO", "NO"],
+    ["2026-02-29"],
+    ["0000-01-01"],
+    ["13/01/26"],
+    ["2026-03-04 24:00"],
+    ["2026-03-04T09:30:00Z"],
+    ["", ""],
+  )
+  expect typed(cells) == (:text, cells)
+}
+
+test "dates that read both ways stay text until an order is chosen" {
+  cells: List<Text> = ["03/04/2026", "05/05/2026"]
+  expect typed(cells) == (:text, cells)
+  expect typed(cells, chosen: :date_day_first).1 == ["2026-04-03", "2026-05-05"]
+  expect typed(cells, chosen: :date_month_first).1 == ["2026-03-04", "2026-05-05"]
+}
+
+test "a choice that doesn't fit is passed over" {
+  expect typed(["1", "2"], chosen: :text).0 == :text
+  expect typed(["1", "2.5"], chosen: :integer).0 == :decimal
+}
+
+test "a number keeps its value" (cents: List<i32>) {
+  cells: List<Text> = cents.map(n => {
+    size = Int(n).abs()
+    "{if n < 0 { "-" } else { "" }}${(size / 100).with_commas()}.{(size % 100).zero_pad(2)}"
+  })
+
+  read_back = typed(cells).1.map(cell => cell.replace(".", "").to_int())
+  expect read_back == cents.map(n => some(Int(n)))
+}
+
+test "any cells can be typed" (cells: List<Text>, chosen: Kind?) {
+  expect typed(cells, chosen: chosen).1.map(cell => cell.is_empty())
+    == cells.map(cell => cell.is_empty())
+}
