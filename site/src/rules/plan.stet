@@ -1,0 +1,126 @@
+// Which columns leave the sheet, and for which tables. Columns are known by their positions.
+import json { Json }
+
+// A table to split off. Its key determines its members. The members move to the new table, and the
+// key is copied there and also stays behind, as the link. `color` tells tables apart on the page.
+pub data Group is Json { name: Text, key: List<Size>, members: List<Size>, color: Size = 0 }
+
+pub fn Group.columns(self) -> List<Size> { @key + @members }
+
+// The groups in the order that they leave the sheet. A table that's inside another, as zip codes
+// are inside customers, leaves first. That's also an order in which a database can load them.
+pub type Plan { pub readonly width: Size, pub readonly groups: List<Group> }
+  claim every group in @groups { is_within(group, @width) }
+  // A key is still in the sheet when its group leaves, and no column leaves twice.
+  // allow(slow-guard): A sheet has few columns, so a plan has few groups.
+  claim every later in 0..@groups.size {
+    every earlier in 0..later { leaves_alone(@groups[earlier], @groups[later]) }
+  }
+
+pub Plan is Json
+
+pub fn is_within(group: Group, width: Size) -> Bool {
+  not group.key.is_empty()
+    and group.key.all(column => column < width and not group.members.has(column))
+    and group.members.all(column => column < width)
+}
+
+pub fn leaves_alone(earlier: Group, later: Group) -> Bool {
+  earlier.members.all(column => not later.key.has(column) and not later.members.has(column))
+}
+
+pub fn Plan.new(width: Size) -> Plan { Plan { width, groups: [] } }
+
+// Every change ends here, so the code that makes one needs no proof of its own.
+fn Plan.of(width: Size, take groups: List<Group>) -> Plan? {
+  for later, group in groups {
+    if not is_within(group, width) { return none }
+    if not groups[..later].all(earlier => leaves_alone(earlier, group)) { return none }
+    if groups[..later].any(earlier => earlier.key == group.key) { return none }
+
+    // A foreign key can't be spread over two tables.
+    if holder(groups, group.key) is some(host) and not has_all(groups[host], group.key) {
+      return none
+    }
+  }
+
+  Plan { width, groups }
+}
+
+fn has_all(group: Group, columns: [Size]) -> Bool {
+  columns.all(column => group.key.has(column) or group.members.has(column))
+}
+
+// The first group to take any of these columns out of the sheet, or none if they all stay.
+fn holder(groups: [Group], columns: [Size]) -> Size? {
+  groups.find_where(group => columns.any(column => group.members.has(column)))
+}
+
+// The group that a table with this key is split from, or none for the main table.
+pub fn Plan.host(self, key: [Size]) -> Size? { holder(@groups, key) }
+
+pub fn Plan.find(self, key: [Size]) -> Size? { @groups.find_where(group => group.key == key) }
+
+// The columns that no group takes.
+pub fn Plan.main_columns(self) -> List<Size> {
+  claim every column in result { column < @width }
+  claim every column in 0..@width {
+    result.has(column) == every group in @groups { not group.members.has(column) }
+  }
+
+  var columns = List<Size>()
+  for column in 0..@width {
+    if @groups.all(group => not group.members.has(column)) { columns.push(column) }
+  }
+
+  columns
+}
+
+// The columns that a table with this key could take from its host.
+pub fn Plan.available(self, key: [Size]) -> List<Size> {
+  columns = if @host(key) is some(host) { copy @groups[host].members } else { @main_columns() }
+  columns.filter(column => not key.has(column))
+}
+
+// Adds a table, which takes those of the wanted columns that its host has. Returns none if that
+// would pull a key's columns apart, or if a table has this key already.
+pub fn Plan.with_group(self, name: Str, key: [Size], wanted: [Size]) -> Plan? {
+  var color: Size = 1
+  while @groups.any(group => group.color == color) { color += 1 }
+
+  @with_split(Group { name, key: key.sorted(), members: wanted, color })
+}
+
+fn Plan.with_split(self, group: Group) -> Plan? {
+  members = @available(group.key).filter(column => group.members.has(column))
+  host = @host(group.key)
+
+  var groups = copy @groups
+  if host is some(at) { groups[at].members.retain(column => not members.has(column)) }
+  groups.insert(host else groups.size, Group { ..group, members })
+  Plan.of(@width, groups)
+}
+
+// Removes a table, and gives its columns back to its host.
+pub fn Plan.without_group(self, key: [Size]) -> Plan? {
+  var groups = copy @groups
+  group = groups.remove(try @find(key))
+  if holder(groups, key) is some(host) {
+    groups[host].members.extend(group.members)
+    groups[host].members.sort()
+  }
+
+  Plan.of(@width, groups)
+}
+
+// Moves columns between a table and its host, so that it has just these members.
+pub fn Plan.with_members(self, key: [Size], members: [Size]) -> Plan? {
+  group = @groups[try @find(key)]
+  (try @without_group(key)).with_split(Group { ..group, members })
+}
+
+pub fn Plan.with_name(self, key: [Size], name: Str) -> Plan? {
+  var groups = copy @groups
+  groups[try @find(key)].name = name
+  Plan.of(@width, groups)
+}
