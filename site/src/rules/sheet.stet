@@ -25,4 +25,17 @@ pub fn Sheet.column(self, column: Size) -> List<Text> {
 }
 
 // The cells that a row has in some of its columns.
-pub fn pick(row: [Text], columns: [Size]) -> Row { columns.map(column => row[column]) }
+pub spec fn cells_in(row: [Text], columns: [Size]) -> [Text] {
+  claim result.size == columns.size
+  claim every at, column in columns {
+    result[at] == if column < row.size { row[column] } else { "" }
+  }
+
+  columns.map(column => if column < row.size { row[column] } else { "" })
+}
+
+pub fn pick(row: [Text], columns: [Size]) -> Row {
+  claim result == cells_in(row, columns)
+
+  columns.map(column => copy row[column])
+}
