@@ -76,12 +76,24 @@ pub fn made_distinct(names: [Text]) -> List<Text> {
   distinct
 }
 
-// How much a header sounds like a key: 3 for "Order no", 2 for "Email", 1 for "Name", or else 0.
-pub fn key_likeness(header: Str) -> Int {
-  last = words(header).last() else return 0
-  if id_words.has(last) or last is "zip" | "postcode" { return 3 }
-  if last is "email" | "mail" | "username" { return 2 }
-  if label_words.has(last) { 1 } else { 0 }
+// How much a header sounds like what a thing is known by.
+pub type Likeness = amount | detail | unknown | name | email | id
+
+pub fn key_likeness(header: Str) -> Likeness {
+  all = words(header)
+
+  // A zip code identifies a place, but seldom the customer who lives there.
+  if all.any(word => word is "zip" | "post" | "postal") { return :unknown }
+
+  last = all.last() else return :unknown
+  if id_words.has(last) { return :id }
+  match last {
+    "email" | "mail" | "username" => :email
+    "name" | "title" => :name
+    "address" | "street" | "city" | "town" | "state" | "country" | "phone" | "date" => :detail
+    "price" | "fee" | "cost" | "amount" | "total" | "qty" | "quantity" | "salary" => :amount
+    else => :unknown
+  }
 }
 
 // What a column is about: "customer" for "Customer email", and nothing for "Email".
@@ -98,7 +110,7 @@ pub fn suggest_table_name(key: [Text], members: [Text]) -> Text {
   }
 
   if not about.is_empty() { return table_name(plural(about)) }
-  if key_likeness(key[0]) == 2 { return "people" }
+  if key_likeness(key[0]) == :email { return "people" }
   table_name(plural(if first_member.is_empty() { "item" } else { first_member }))
 }
 
