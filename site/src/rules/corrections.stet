@@ -1,0 +1,73 @@
+// Makes the corrected sheet: the pasted one, with its owner's fixes, and each column spelled as
+// its kind is. That's the sheet that is split, and that a join gives back.
+import json { Json }
+import unicode
+import ./kinds { Kind, is_code, type_column }
+import ./sheet { Sheet }
+
+// A new value for one cell. A later fix to the same cell replaces an earlier one.
+pub data Fix is Json { row: Size, column: Size, value: Text }
+
+pub fn with_fixes(sheet: Sheet, fixes: [Fix], trims: Bool) -> Sheet {
+  var rows = copy sheet.rows
+  for fix in fixes { rows[fix.row][fix.column] = fix.value }
+  if trims {
+    for edit row in rows {
+      for edit cell in row { cell = Text(unicode.trim(cell)) }
+    }
+  }
+
+  Sheet.of(sheet.headers, rows) else panic("no row changed its length")
+}
+
+// How many cells begin or end with a space.
+pub fn count_untrimmed(sheet: Sheet) -> Int {
+  sheet.rows.sum(row => row.count(cell => unicode.trim(cell).size != cell.size))
+}
+
+pub data TypedSheet { sheet: Sheet, kinds: List<Kind> }
+
+// `chosen` has a kind for each column, or none to have it inferred.
+pub fn with_kinds(sheet: Sheet, chosen: [Kind?]) -> TypedSheet {
+  claim result.kinds.size == sheet.headers.size and result.sheet.headers == sheet.headers
+  claim result.sheet.rows.size == sheet.rows.size
+
+  // A code with a leading zero makes its column text, and comes through unchanged.
+  claim every at, row in sheet.rows {
+    every column, cell in row {
+      if is_code(cell) {
+        result.kinds[column] == :text and result.sheet.rows[at][column] == cell
+      }
+    }
+  }
+
+  columns = List.filled_by(sheet.width(), at => type_column(sheet.column(Size(at)), chosen[at]))
+  rows = List.filled_by(sheet.rows.size, at => columns.map(column => copy column.cells[at]))
+  TypedSheet {
+    sheet: Sheet.of(sheet.headers, rows) else panic("each row has every column"),
+    kinds: columns.map(column => column.kind),
+  }
+}
+
+// A cell that differs between two versions of a sheet.
+pub data Change { row: Size, column: Size, before: Text, after: Text }
+
+// The fixed cells that no longer have what was pasted, from top to bottom.
+pub fn changes(pasted: Sheet, fixes: [Fix]) -> List<Change> {
+  Map
+    .of(fixes, fix => ((fix.row, fix.column), copy fix.value))
+    .map(((row, column), after) => Change { row, column, before: pasted.rows[row][column], after })
+    .filter(change => change.before != change.after)
+    .sorted_by(change => (change.row, change.column))
+}
+
+// The cells of one column that its kind spells differently.
+pub fn respellings(written: Sheet, typed: Sheet, column: Size) -> List<Change> {
+  var found = List<Change>()
+  for row, cells in written.rows {
+    (before, after) = (cells[column], typed.rows[row][column])
+    if before != after { found.push(Change { row, column, before, after }) }
+  }
+
+  found
+}

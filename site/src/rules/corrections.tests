@@ -1,0 +1,33 @@
+import ./helpers { sheet_of }
+
+const pasted = "Name,Zip,Price\n Ada ,94107,$5\nBob,10001,7.5"
+
+test "fixes and trimming change only their own cells" {
+  fixes = [Fix { row: 1, column: 0, value: "Rob" }, Fix { row: 1, column: 0, value: "Bo" }]
+  expect with_fixes(sheet_of(pasted), fixes, true).rows
+    == [["Ada", "94107", "$5"], ["Bo", "10001", "7.5"]]
+  expect with_fixes(sheet_of(pasted), [], false) == sheet_of(pasted)
+  expect count_untrimmed(sheet_of(pasted)) == 1
+}
+
+test "a code that's typed into a column of numbers turns it to text" {
+  chosen: List<Kind?> = [none, :integer, none]
+  expect with_kinds(sheet_of(pasted), chosen).kinds == [:text, :integer, :decimal]
+
+  fixed = with_fixes(sheet_of(pasted), [Fix { row: 0, column: 1, value: " 02134" }], true)
+  typed = with_kinds(fixed, chosen)
+  expect typed.kinds == [:text, :text, :decimal]
+  expect typed.sheet.rows == [["Ada", "02134", "5.0"], ["Bob", "10001", "7.5"]]
+  expect respellings(fixed, typed.sheet, 2)
+    == [Change { row: 0, column: 2, before: "$5", after: "5.0" }]
+}
+
+test "a fix that puts back what was pasted isn't a change" {
+  fixes = [
+    Fix { row: 1, column: 0, value: "Rob" },
+    Fix { row: 0, column: 2, value: "$6" },
+    Fix { row: 1, column: 0, value: "Bob" },
+  ]
+  expect changes(sheet_of(pasted), fixes)
+    == [Change { row: 0, column: 2, before: "$5", after: "$6" }]
+}
