@@ -1,0 +1,113 @@
+// Gathers the rows that contradict a plan into questions that a person can answer, and turns the
+// answers into fixes.
+import ./contradictions { contradicting_rows, is_missing }
+import ./corrections { Fix, with_fixes }
+import ./plan { Group, Plan }
+import ./sheet { Row, Sheet, pick }
+
+// What some rows say, in the columns that are in question.
+pub data Version { values: Row, rows: List<Size> }
+
+// One key whose rows disagree in `columns`, with the commonest version first. If the key is
+// missing, there's just one version, and `columns` are those that have a value all the same.
+pub data Exception { group: Group, key: Row, columns: List<Size>, versions: List<Version> }
+
+pub fn Exception.is_keyless(self) -> Bool { is_missing(@key) }
+
+pub fn Exception.rows(self) -> List<Size> { @versions.flat_map(version => copy version.rows) }
+
+pub fn Exception.has_majority(self) -> Bool {
+  @versions.size > 1 and @versions[0].rows.size > @versions[1].rows.size
+}
+
+// Outer tables come first, since settling an order's customer changes what's known of customers.
+pub fn find_all(sheet: Sheet, plan: Plan) -> List<Exception> {
+  require plan.width == sheet.headers.size
+
+  var found = List<Exception>()
+  for group in reverse plan.groups {
+    found.append(gather(sheet, group, contradicting_rows(sheet, group)))
+  }
+
+  found
+}
+
+fn gather(sheet: Sheet, group: Group, rows: [Size]) -> List<Exception> {
+  // Rows with no key have nothing in common, unless they say exactly the same.
+  by_key = rows.group_by(at => {
+    key = pick(sheet.rows[at], group.key)
+    if is_missing(key) { pick(sheet.rows[at], group.columns()) } else { key }
+  })
+
+  by_key.map((_, same_key) => describe(sheet, group, same_key))
+}
+
+fn describe(sheet: Sheet, group: Group, rows: [Size]) -> Exception {
+  first = sheet.rows[rows[0]]
+  key = pick(first, group.key)
+  columns = group.members.filter(column => {
+    if is_missing(key) { return not first[column].is_empty() }
+    rows.any(at => sheet.rows[at][column] != first[column])
+  })
+
+  versions = rows
+    .group_by(at => pick(sheet.rows[at], columns))
+    .map((values, same) => Version { values, rows: same })
+    .sorted_by(version => -version.rows.size)
+  Exception { group, key, columns, versions }
+}
+
+// Writes the same values into some columns of some rows.
+pub fn fill(rows: [Size], columns: [Size], values: [Text]) -> List<Fix> {
+  var fixes = List<Fix>()
+  for row in rows {
+    for at, column in columns { fixes.push(Fix { row, column, value: values[at] }) }
+  }
+
+  fixes
+}
+
+// Makes the other rows say what this version does. The values are copied from `written`, the sheet
+// before its respelling, so that a column of dates or prices keeps to one style.
+pub fn Exception.keep(self, kept: Version, written: Sheet) -> List<Fix> {
+  var fixes = List<Fix>()
+  for at, column in @columns {
+    value = written.rows[kept.rows[0]][column]
+    for version in @versions {
+      if version.values[at] == kept.values[at] { continue }
+      for row in version.rows { fixes.push(Fix { row, column, value }) }
+    }
+  }
+
+  fixes
+}
+
+// For rows that have no key, a row that has their values and a key, if just one key has them.
+pub fn Exception.twin(self, sheet: Sheet) -> Size? {
+  first = sheet.rows[@versions[0].rows[0]]
+  known = @group.columns().filter(column => not first[column].is_empty())
+  var twin: Size? = none
+  for at, row in sheet.rows {
+    if known.any(column => row[column] != first[column]) { continue }
+    key = pick(row, @group.key)
+    if is_missing(key) { continue }
+    if twin is some(other) and pick(sheet.rows[other], @group.key) != key { return none }
+    twin = at
+  }
+
+  twin
+}
+
+// Settles each exception in which one version has the most rows. Ties are left for a person.
+pub fn follow_majority(sheet: Sheet, written: Sheet, plan: Plan) -> List<Fix> {
+  var fixes = List<Fix>(), settled = copy sheet, rewritten = copy written
+  for group in reverse plan.groups {
+    clear = find_all(settled, plan).filter(it => it.group == group and it.has_majority())
+    new_fixes = clear.flat_map(it => it.keep(it.versions[0], rewritten))
+    settled = with_fixes(settled, clear.flat_map(it => it.keep(it.versions[0], settled)), false)
+    rewritten = with_fixes(rewritten, new_fixes, false)
+    fixes.append(new_fixes)
+  }
+
+  fixes
+}
