@@ -17,7 +17,7 @@ pub fn with_fixes(sheet: Sheet, fixes: [Fix], trims: Bool) -> Sheet {
     }
   }
 
-  Sheet.of(sheet.headers, rows) else panic("no row changed its length")
+  Sheet.of(copy sheet.headers, rows) else panic("no row changed its length")
 }
 
 // How many cells begin or end with a space.

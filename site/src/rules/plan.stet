@@ -93,11 +93,18 @@ pub fn Plan.with_group(self, name: Str, key: [Size], wanted: [Size]) -> Plan? {
 
 fn Plan.with_split(self, group: Group) -> Plan? {
   members = @available(group.key).filter(column => group.members.has(column))
+  added = Group { ..group, members }
   host = @host(group.key)
 
   var groups = copy @groups
   if host is some(at) { groups[at].members.retain(column => not members.has(column)) }
-  groups.insert(host else groups.size, Group { ..group, members })
+
+  // It goes just after the tables that it links to, so that any others can link to it.
+  last_linked = groups[..host else groups.size].find_last_where(other => {
+    has_all(added, other.key) or other.key.any(column => members.has(column))
+  })
+
+  groups.insert(if last_linked is some(at) { at + 1 } else { 0 }, added)
   Plan.of(@width, groups)
 }
 

@@ -70,6 +70,12 @@ fn extract(sheet: Sheet, group: Group) -> Lookup {
   lookup
 }
 
+// A table's rows, with each key before its members. The main table comes after the groups'.
+pub fn Database.rows_of(self, table: Int) -> List<Row> {
+  lookup = @lookups.get(table) else return @main
+  lookup.map((key, members) => key + members)
+}
+
 // Left joins the main table to all the others.
 pub fn Database.join(self) -> List<Row> {
   // Joining the tables reproduces the sheet exactly, row for row.

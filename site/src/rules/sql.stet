@@ -1,0 +1,129 @@
+// Writes a database as SQL. Every name is quoted, so one such as "order" needs no special care.
+import json { Json }
+import ./kinds { Kind }
+import ./schema { Schema, Table }
+import ./sheet { Row }
+import ./split { Database }
+
+const rows_per_insert = 500
+
+// Leaves room for larger amounts than the sheet has so far.
+const min_precision = 12
+
+pub table Dialect | label: Str {
+  postgres        | "PostgreSQL"
+  sqlite          | "SQLite"
+}
+
+pub Dialect is Json
+
+// The table definitions and then the rows, in one transaction.
+pub fn script(schema: Schema, database: Database, dialect: Dialect) -> Text {
+  contents = List.filled_by(schema.tables.size, at => database.rows_of(at))
+
+  var parts: List<Text> = ["BEGIN;"]
+  if dialect == :sqlite { parts.insert(0, "PRAGMA foreign_keys = ON;") }
+  for at, table in schema.tables { parts.push(create(schema, table, contents[at], dialect)) }
+  for at, table in schema.tables { parts.append(inserts(schema, table, contents[at])) }
+  parts.push("COMMIT;\n")
+  parts.join("\n\n")
+}
+
+fn create(schema: Schema, table: Table, rows: [Row], dialect: Dialect) -> Text {
+  var lines = List<Text>()
+  if table.is_main() {
+    lines.push("{quoted(schema.id_name)} {id_type(rows.size, dialect)}")
+  }
+
+  for at, column in table.columns {
+    cells = rows.map(row => copy row[at])
+    required = if cells.has("") { "" } else { " NOT NULL" }
+    type_name = column_type(schema.kinds[column], cells, dialect)
+    lines.push("{quoted(schema.column_names[column])} {type_name}{required}")
+  }
+
+  if not table.is_main() { lines.push("PRIMARY KEY ({name_list(schema, table.key)})") }
+  for link in table.links {
+    target = schema.tables[link]
+    key = name_list(schema, target.key)
+    lines.push("FOREIGN KEY ({key}) REFERENCES {quoted(target.name)} ({key})")
+  }
+
+  "CREATE TABLE {quoted(table.name)} (\n  {lines.join(",\n  ")}\n);"
+}
+
+// The id keeps the sheet's order, and tells repeated rows apart. New rows go on from the last.
+fn id_type(row_count: Int, dialect: Dialect) -> Text {
+  match dialect {
+    :postgres => "integer GENERATED BY DEFAULT AS IDENTITY (START WITH {row_count + 1}) PRIMARY KEY"
+    :sqlite => "integer PRIMARY KEY"
+  }
+}
+
+fn column_type(kind: Kind, cells: [Text], dialect: Dialect) -> Text {
+  longest = cells.map(cell => cell.size).max() else 0
+  match kind {
+    :integer if dialect == :postgres and longest > 9 => "bigint"
+    :decimal | :decimal_comma => {
+      places = cells.map(cell => cell.cut('.').1?.size else 0).max() else 0
+      "numeric({max(longest, min_precision)}, {places})"
+    }
+    // SQLite has no types for these, and sorts them properly as text.
+    :date | :date_day_first | :date_month_first | :timestamp if dialect == :sqlite => "text"
+    else => kind.short
+  }
+}
+
+fn inserts(schema: Schema, table: Table, rows: [Row]) -> List<Text> {
+  id = if table.is_main() { "{quoted(schema.id_name)}, " } else { "" }
+  start = "INSERT INTO {quoted(table.name)} ({id}{name_list(schema, table.columns)}) VALUES"
+
+  var tuples = List<Text>()
+  for number, row in rows {
+    var values = List<Text>()
+    if table.is_main() { values.push("{number + 1}") }
+    for at, column in table.columns { values.push(literal(row[at], schema.kinds[column])) }
+    tuples.push("  ({values.join(", ")})")
+  }
+
+  tuples.chunks(rows_per_insert).list().map(chunk => "{start}\n{chunk.join(",\n")};")
+}
+
+// A cell of any kind but text has been respelled, and so is safe to write as it is.
+fn literal(cell: Str, kind: Kind) -> Text {
+  if cell.is_empty() { return "NULL" }
+  match kind {
+    :integer | :decimal | :decimal_comma => cell
+    :boolean => cell.upper_ascii()
+    else => "'{cell.replace("'", "''")}'"
+  }
+}
+
+// A query that gives back the corrected sheet.
+pub fn join_query(schema: Schema) -> Text {
+  main = quoted(schema.main().name)
+  selected = List.filled_by(schema.column_names.size, column => owned_name(schema, Size(column)))
+
+  var lines: List<Text> = ["SELECT\n  {selected.join(",\n  ")}", "FROM {main}"]
+  for table in reverse schema.tables[..schema.tables.size - 1] {
+    matches = table.key.map(column => {
+      "{quoted(table.name)}.{quoted(schema.column_names[column])} = {owned_name(schema, column)}"
+    })
+
+    lines.push("LEFT JOIN {quoted(table.name)} ON {matches.join(" AND ")}")
+  }
+
+  lines.push("ORDER BY {main}.{quoted(schema.id_name)};\n")
+  lines.join("\n")
+}
+
+fn owned_name(schema: Schema, column: Size) -> Text {
+  "{quoted(schema.owner(column).name)}.{quoted(schema.column_names[column])}"
+}
+
+fn name_list(schema: Schema, columns: [Size]) -> Text {
+  schema.names_of(columns).map(name => quoted(name)).join(", ")
+}
+
+// A schema's names have only letters, digits and underscores.
+fn quoted(name: Str) -> Text { "\"{name}\"" }

@@ -1,0 +1,73 @@
+import ./corrections { with_kinds }
+import ./helpers { plan_of, sheet_of }
+import ./split { split }
+
+const orders = """
+  Customer,Zip,VIP,Price,Day,Count
+  O'Neil,02134,yes,$4.5,2026-01-02,3000000000
+  ,,,0.25,2026-01-03,1
+  O'Neil,02134,yes,$4.5,2026-01-02,1
+  """
+
+fn written(text: Str, dialect: Dialect) -> (Text, Text) {
+  typed = with_kinds(sheet_of(text), List.filled(6, none))
+  plan = plan_of(6, [([0], [1, 2])])
+  schema = Schema.of(plan, "Order", typed.sheet.headers, typed.kinds)
+  database = split(typed.sheet, plan) catch _ { panic("no row contradicts it") }
+  (script(schema, database, dialect), join_query(schema))
+}
+
+test "the script for Postgres" {
+  expect written(orders, :postgres).0 == """
+    BEGIN;
+
+    CREATE TABLE "table_0" (
+      "customer" text NOT NULL,
+      "zip" text NOT NULL,
+      "vip" text NOT NULL,
+      PRIMARY KEY ("customer")
+    );
+
+    CREATE TABLE "order" (
+      "id" integer GENERATED BY DEFAULT AS IDENTITY (START WITH 4) PRIMARY KEY,
+      "customer" text,
+      "price" numeric(12, 2) NOT NULL,
+      "day" date NOT NULL,
+      "count" bigint NOT NULL,
+      FOREIGN KEY ("customer") REFERENCES "table_0" ("customer")
+    );
+
+    INSERT INTO "table_0" ("customer", "zip", "vip") VALUES
+      ('O''Neil', '02134', 'yes');
+
+    INSERT INTO "order" ("id", "customer", "price", "day", "count") VALUES
+      (1, 'O''Neil', 4.50, '2026-01-02', 3000000000),
+      (2, NULL, 0.25, '2026-01-03', 1),
+      (3, 'O''Neil', 4.50, '2026-01-02', 1);
+
+    COMMIT;
+
+    """
+}
+
+test "SQLite is told to check the links, and gets its own types" {
+  sql = written("{orders}\nBo,10001,no,1,2026-01-04,1", :sqlite).0
+  expect sql.starts_with("PRAGMA foreign_keys = ON;")
+  for part in [`"id" integer PRIMARY KEY`, `"day" text`, `"count" integer`, `'10001', FALSE)`] {
+    expect sql.contains(part)
+  }
+}
+
+test "a long table is inserted in batches" {
+  sql = written("{orders}{"\n,,,1,2026-01-04,1".repeat(498)}", :sqlite).0
+  expect sql.count(`INSERT INTO "order"`) == 2
+  expect sql.contains("VALUES\n  (501, NULL, 1.00, '2026-01-04', 1);")
+}
+
+test "the join query keeps unlinked rows, and the sheet's order" {
+  expect written(orders, :postgres).1.lines().last_items(3) == [
+    `FROM "order"`,
+    `LEFT JOIN "table_0" ON "table_0"."customer" = "order"."customer"`,
+    `ORDER BY "order"."id";`,
+  ]
+}
