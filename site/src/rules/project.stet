@@ -1,0 +1,62 @@
+// What's kept between visits: the text that was pasted, and what has been decided about it.
+// Everything else that the page shows is worked out from these.
+import json { Json }
+import ./corrections { Fix }
+import ./kinds { Kind }
+import ./plan { Plan }
+import ./sheet { Sheet }
+
+pub table Step | label: Str {
+  paste        | "Paste"
+  columns      | "Columns"
+  tables       | "Tables"
+  exceptions   | "Exceptions"
+  sql          | "SQL"
+}
+
+pub Step is Json
+
+pub data Source is Json { title: Text, text: Text, has_headers: Bool }
+
+// `step` is here so that Undo returns to where a decision was made.
+pub data Decisions is Json {
+  step: Step,
+  headers: List<Text>,
+  kinds: List<Kind?>,
+  trims: Bool,
+  fixes: List<Fix>,
+  plan: Plan,
+  main_name: Text,
+}
+
+pub data Project is Json { source: Source, decisions: Decisions }
+
+pub fn Decisions.first(sheet: Sheet, main_name: Str) -> Decisions {
+  Decisions {
+    step: if sheet.rows.is_empty() { :paste } else { :columns },
+    headers: sheet.headers,
+    kinds: List.filled(sheet.width(), none),
+    trims: true,
+    fixes: [],
+    plan: Plan(sheet.width()),
+    main_name,
+  }
+}
+
+pub fn Project.empty() -> Project {
+  Project {
+    source: Source { title: "", text: "", has_headers: true },
+    decisions: Decisions.first(Sheet.empty(), ""),
+  }
+}
+
+// Saved decisions may have been changed by hand, or made by a version that read the text otherwise.
+pub fn Decisions.suit(self, sheet: Sheet) -> Bool {
+  [@headers.size, @kinds.size, @plan.width].all(width => width == sheet.width())
+    and @fixes.all(fix => fix.row < sheet.rows.size and fix.column < sheet.width())
+}
+
+// Whether starting over would lose anything.
+pub fn Decisions.has_work(self, sheet: Sheet) -> Bool {
+  self != Decisions { ..Decisions.first(sheet, @main_name), step: @step }
+}

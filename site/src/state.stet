@@ -1,0 +1,77 @@
+// The project that's open, all that follows from it, and the few ways to change it.
+import storage
+import extra/undo
+import ./rules/corrections
+import ./rules/project { Decisions, Project, Source, Step }
+import ./rules/reading { Reading }
+import ./rules/schema { Schema }
+import ./rules/sheet { Sheet }
+
+var history = undo.History<Decisions>.new(max_steps: 200)
+
+live saved =
+  storage.slot("project", Project.empty(), shows_notice: false, on.outside_change: @history.clear())
+
+pub live has_save_failed = @saved.has_failed
+pub live can_undo = @history.can_undo()
+pub live can_redo = @history.can_redo()
+
+pub live source = @saved.value.source
+
+pub live pasted = reading.read(@source.text, has_headers: @source.has_headers) catch _ {
+  Reading { sheet: Sheet.empty() }
+}
+
+pub live has_sheet = not @pasted.sheet.rows.is_empty()
+
+pub live decisions = if @saved.value.decisions.suit(@pasted.sheet) {
+  @saved.value.decisions
+} else {
+  Decisions.first(@pasted.sheet, "records")
+}
+
+// Each decision has a name of its own, so that a change to one doesn't redo the others' work.
+pub live step = if @has_sheet { @decisions.step } else { Step.paste }
+pub live plan = @decisions.plan
+pub live fixes = @decisions.fixes
+live trims = @decisions.trims
+live chosen_kinds = @decisions.kinds
+
+// `written` has the fixes, and `corrected` also has each column spelled as its kind is.
+pub live written = corrections.with_fixes(@pasted.sheet, @fixes, @trims)
+live typed = corrections.with_kinds(@written, @chosen_kinds)
+pub live corrected = @typed.sheet
+pub live kinds = @typed.kinds
+
+pub live design = Schema.of(@plan, @decisions.main_name, @decisions.headers, @kinds)
+
+pub fn open(new_source: Source, sheet: Sheet, main_name: Str) {
+  @history.clear()
+  @saved.set(Project { source: new_source, decisions: Decisions.first(sheet, main_name) })
+}
+
+pub fn forget() {
+  @history.clear()
+  @saved.set(Project.empty())
+}
+
+pub fn go_to(next: Step) { save(Decisions { ..@decisions, step: next }) }
+
+// Makes a change that Undo can take back.
+pub fn decide(take next: Decisions) {
+  if next == @decisions { return }
+  @history.record(@decisions)
+  save(next)
+}
+
+pub fn undo_last() {
+  var earlier = @decisions
+  if @history.undo(edit earlier) { save(earlier) }
+}
+
+pub fn redo_last() {
+  var later = @decisions
+  if @history.redo(edit later) { save(later) }
+}
+
+fn save(take next: Decisions) { @saved.set(Project { source: @source, decisions: next }) }
