@@ -31,6 +31,7 @@ body { background: var(--desk) }
 .tint-6 { --hue: 345 }
 
 .app { display: flex; flex-direction: column; min-height: 100dvh }
+.app h2, .app h3 { margin: 0 }
 
 .bar {
   display: flex;
@@ -43,4 +44,41 @@ body { background: var(--desk) }
 }
 
 .brand { display: flex; gap: 0.5rem; align-items: center; font-weight: 650; white-space: nowrap }
-.brand svg { color: var(--primary-text) }
+
+.bar [role="tablist"] { align-self: stretch; margin-inline: auto; border: 0; box-shadow: none; counter-reset: step }
+.bar [role="tab"] { height: auto; gap: 0.45rem }
+.bar [role="tab"]::before {
+  counter-increment: step;
+  content: counter(step) / "";
+  display: grid;
+  place-items: center;
+  width: 1.35rem;
+  height: 1.35rem;
+  border-radius: 50%;
+  background: var(--muted);
+  font-size: 0.75rem;
+}
+.bar [role="tab"][aria-selected="true"]::before { background: var(--primary); color: var(--primary-foreground) }
+.history { display: flex; justify-content: end; width: 11rem }
+.app > [role="tabpanel"] { display: flex; flex: 1; min-height: 0; margin: 0; padding: 0 }
+
+code, .identifier { font-family: var(--mono) }
+input.identifier { font-size: 0.875rem }
+
+/* The cells of a sheet or a table. */
+.cells { flex: 1; min-height: 0; border: 1px solid var(--border); border-radius: var(--radius); background: var(--card); font-size: 13px }
+.cells :is(td, th) { height: 30px; padding: 0 0.6rem; white-space: nowrap }
+.cells th[class*="tint-"] { background: var(--tint-fill); color: var(--tint); font: 600 12.5px var(--mono) }
+.cells td[class*="tint-"] { background: color-mix(in oklab, var(--tint-fill) 25%, var(--card)) }
+.cells th.numeric { text-align: end }
+.cells .row-number { color: var(--muted-foreground); text-align: end }
+.cells .value { white-space: pre }
+.cells td[class]:has(.disputed) { background: var(--trouble-fill); color: var(--trouble); font-weight: 600 }
+.cells td[class]:has(.fixed:not(.disputed)) { background: var(--settled-fill); color: var(--settled) }
+
+@media (width < 60rem) {
+  .bar { flex-wrap: wrap; padding: 0.5rem 0.75rem 0 }
+  .bar [role="tablist"] { order: 1; justify-content: space-between; width: 100%; min-height: 2.75rem; gap: 0 }
+  .bar [role="tab"]::before { display: none }
+  .history { width: auto; margin-inline-start: auto }
+}

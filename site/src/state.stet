@@ -1,7 +1,8 @@
 // The project that's open, all that follows from it, and the few ways to change it.
 import storage
 import extra/undo
-import ./rules/corrections
+import widgets/toasts
+import ./rules/corrections { Fix }
 import ./rules/project { Decisions, Project, Source, Step }
 import ./rules/reading { Reading }
 import ./rules/schema { Schema }
@@ -42,6 +43,7 @@ pub live written = corrections.with_fixes(@pasted.sheet, @fixes, @trims)
 live typed = corrections.with_kinds(@written, @chosen_kinds)
 pub live corrected = @typed.sheet
 pub live kinds = @typed.kinds
+pub live changes = corrections.changes(@pasted.sheet, @fixes)
 
 pub live design = Schema.of(@plan, @decisions.main_name, @decisions.headers, @kinds)
 
@@ -62,6 +64,17 @@ pub fn decide(take next: Decisions) {
   if next == @decisions { return }
   @history.record(@decisions)
   save(next)
+}
+
+// Changes some cells. One odd value can turn a whole column to text, which she needs to know.
+pub fn fix(new_fixes: [Fix]) {
+  kinds_before = copy @kinds
+  decide(Decisions { ..@decisions, fixes: @fixes + copy new_fixes })
+  for column, kind in @kinds {
+    if kind != kinds_before[column] {
+      toasts.show("{@design.column_names[column]} is now read as {kind.noun}.", kind: :warning)
+    }
+  }
 }
 
 pub fn undo_last() {

@@ -17,6 +17,8 @@ pub fn Sheet.empty() -> Sheet { Sheet { headers: [], rows: [] } }
 
 pub fn Sheet.width(self) -> Size { @headers.size }
 
+pub fn Sheet.all_columns(self) -> List<Size> { List.filled_by(@headers.size, at => Size(at)) }
+
 // One column's cells, from top to bottom.
 pub fn Sheet.column(self, column: Size) -> List<Text> {
   require column < @headers.size
