@@ -30,7 +30,7 @@ body { background: var(--desk) }
 .tint-5 { --hue: 125 }
 .tint-6 { --hue: 345 }
 
-.app { display: flex; flex-direction: column; min-height: 100dvh }
+.app { display: flex; flex-direction: column; height: 100dvh }
 .app h2, .app h3 { margin: 0 }
 
 .bar {
@@ -60,14 +60,14 @@ body { background: var(--desk) }
 }
 .bar [role="tab"][aria-selected="true"]::before { background: var(--primary); color: var(--primary-foreground) }
 .history { display: flex; justify-content: end; width: 11rem }
-.app > [role="tabpanel"] { display: flex; flex: 1; min-height: 0; margin: 0; padding: 0 }
+.app > [role="tabpanel"] { display: flex; flex: 1; min-height: 0; margin: 0; padding: 0; overflow-y: auto }
 
 code, .identifier { font-family: var(--mono) }
 input.identifier { font-size: 0.875rem }
 
 /* The cells of a sheet or a table. */
-.cells { flex: 1; min-height: 0; border: 1px solid var(--border); border-radius: var(--radius); background: var(--card); font-size: 13px }
-.cells :is(td, th) { height: 30px; padding: 0 0.6rem; white-space: nowrap }
+.cells { flex: 1; min-height: 0; margin: 0; padding: 0; border: 1px solid var(--border); border-radius: var(--radius); background: var(--card); font-size: 13px }
+.cells :is(td, th) { height: 30px; padding: 0 0.6rem; vertical-align: middle; white-space: nowrap }
 .cells th[class*="tint-"] { background: var(--tint-fill); color: var(--tint); font: 600 12.5px var(--mono) }
 .cells td[class*="tint-"] { background: color-mix(in oklab, var(--tint-fill) 25%, var(--card)) }
 .cells th.numeric { text-align: end }
@@ -77,6 +77,9 @@ input.identifier { font-size: 0.875rem }
 .cells td[class]:has(.fixed:not(.disputed)) { background: var(--settled-fill); color: var(--settled) }
 
 @media (width < 60rem) {
+  .app { height: auto; min-height: 100dvh }
+  .app > [role="tabpanel"] { overflow: visible }
+  .cells { flex: none; max-height: 70dvh }
   .bar { flex-wrap: wrap; padding: 0.5rem 0.75rem 0 }
   .bar [role="tablist"] { order: 1; justify-content: space-between; width: 100%; min-height: 2.75rem; gap: 0 }
   .bar [role="tab"]::before { display: none }

@@ -7,8 +7,8 @@ import widgets/toasts
 import widgets/tooltips
 import ./rules/project { Step }
 import ./state
+import ./views/columns_step { ColumnsStep }
 import ./views/paste_step { PasteStep }
-import ./views/sheet_grid { SheetGrid }
 
 type Shortcut = undo | redo
 
@@ -36,7 +36,7 @@ view Page() {
     <tabs.Panel id="steps">
       match state.step {
         :paste => <PasteStep/>
-        else => <SheetGrid/>
+        else => <ColumnsStep/>
       }
     </tabs.Panel>
     <dialog.ConfirmDialog/>

@@ -1,0 +1,126 @@
+// The second step, where each column's name and kind are checked.
+import icons { Icon }
+import widgets/toasts
+import ../rules/corrections
+import ../rules/exceptions { fill }
+import ../rules/kinds { Kind }
+import ../rules/names
+import ../rules/project { Decisions }
+import ../rules/remarks { Remark }
+import ../state
+import ./sheet_grid { SheetGrid }
+import ./workbench { NextButton, Workbench }
+
+pub view ColumnsStep() {
+  <Workbench
+    title="Check the columns"
+    lead="A column only gets a type that all its cells fit. Empty cells become NULL."
+  >
+    <ReadingNotes/>
+    <ul class="card">
+      for column in state.written.all_columns() { <ColumnRow column={column}/> }
+    </ul>
+    view preview() { <SheetGrid/> }
+    view next() { <NextButton step={:tables} label="Find the tables"/> }
+  </Workbench>
+}
+
+view ReadingNotes() {
+  live untrimmed = corrections.count_untrimmed(state.pasted.sheet)
+
+  if state.pasted.blank_rows > 0 {
+    <p class="alert">"Left out {state.pasted.blank_rows.with_noun("empty row", "empty rows")}."</p>
+  }
+  if state.pasted.short_rows > 0 {
+    <p class="alert warning">
+      "Filled out {state.pasted.short_rows.with_noun("short row", "short rows")} with empty cells."
+    </p>
+  }
+  if @untrimmed > 0 {
+    <label>
+      <input
+        type="checkbox"
+        checked={state.decisions.trims}
+        on.change={state.decide(Decisions { ..state.decisions, trims: checked })}
+      />
+      "Trim the spaces round {@untrimmed.with_noun("cell", "cells")}"
+    </label>
+  }
+}
+
+view ColumnRow(column: Size) {
+  live header = state.pasted.sheet.headers[column]
+  live kind = state.kinds[column]
+  live written = state.written.column(column)
+  live choices = remarks.choices(@written)
+  live remark = remarks.remark_on(@written, state.corrected.column(column), @kind)
+
+  <li>
+    <input
+      class="identifier"
+      aria-label="Name of {@header}"
+      spellcheck="false"
+      value={state.design.column_names[column]}
+      on.change={rename(column, value)}
+    />
+    <select aria-label="Type of {@header}" value={@kind} on.change={choose(column, value)}>
+      for choice in @choices { <option value={choice.name}>{choice.label}</option> }
+    </select>
+    <RemarkLine column={column} remark={@remark}/>
+  </li>
+}
+
+view RemarkLine(column: Size, remark: Remark) {
+  <p class="remark" class.asks={remark is :ambiguous_dates(_) | :misfits(_, _)}>
+    match remark {
+      :plain(example) => <span>"Such as " <code>{example.first_chars(40)}</code></span>
+      :empty => <span>"Every cell is empty."</span>
+      :codes(example) => {
+        <Icon name={icons.lock}/>
+        <span>"Stays text, so " <code>{example}</code> " keeps its leading zero."</span>
+      }
+      :respelled(count, before, after) => <span>
+        "{count.with_noun("cell", "cells")} respelled: "
+        <code>{before}</code>
+        " → "
+        <code>{after}</code>
+      </span>
+      :ambiguous_dates(example) => {
+        <span>"Is " <code>{example}</code> " day first or month first?"</span>
+        <button class="small" on.click={choose(column, :date_day_first)}>"Day first"</button>
+        <button class="small" on.click={choose(column, :date_month_first)}>"Month first"</button>
+      }
+      :misfits(kind, rows) => {
+        <span>
+          "These are {kind.noun}, but for "
+          <code>{(state.written.rows.get(rows[0])?.get(column) else "").first_chars(40)}</code>
+          " in row {rows[0] + 1}"
+          if rows.size > 1 { " and {rows.size - 1} more" }
+          "."
+        </span>
+        <button class="small" on.click={state.fix(fill(rows, [column], [""]))}>
+          "Empty {rows.size.with_noun("cell", "cells")}"
+        </button>
+      }
+    }
+  </p>
+}
+
+fn choose(column: Size, kind: Kind) {
+  var next = state.decisions
+  next.kinds[column] = kind
+  state.decide(next)
+}
+
+fn rename(column: Size, typed: Str) {
+  name = names.column_name(typed)
+  if names.snake_case(typed).is_empty() {
+    toasts.show("A name needs a letter or a digit.", kind: :error)
+  } else if state.design.column_names.find(name) is some(other) and other != column {
+    toasts.show("Another column is already called {name}.", kind: :error)
+  } else {
+    var next = state.decisions
+    next.headers[column] = name
+    state.decide(next)
+  }
+}

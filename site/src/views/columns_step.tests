@@ -1,0 +1,69 @@
+import test_tabs { css }
+import ./helpers { shown_cells, with_sample, with_sheet }
+
+with test_tabs
+
+test "each column's type is shown, with the reason" {
+  tab = with_sample("Tea shop orders")
+  kinds = ["Order no", "Order date", "Zip", "Unit price"].map(name => tab.value("Type of {name}"))
+  expect kinds == ["integer", "date_month_first", "text", "decimal"]
+  remarks = tab.texts(css(".remark"))
+  expect remarks[5] == "Stays text, so 02134 keeps its leading zero."
+  expect remarks[10] == "36 cells respelled: $11.00 → 11.00"
+  expect tab.texts(css("[aria-label='Type of Zip'] option")) == ["Text"]
+}
+
+test "she says which way round the dates are, and can make numbers text" {
+  tab = with_sheet("Day\tCost\n3/4/2026\t$1,200")
+  expect shown_cells(tab) == ["3/4/2026", "1200"]
+  tab.click("Day first")
+  tab.type("Type of Cost", "Text")
+  expect shown_cells(tab) == ["2026-04-03", "$1,200"]
+}
+
+test "emptying an odd cell gives a column its type" {
+  tab = with_sheet("Id,Qty\na,1\nb,2\nc,n/a\nd,4\ne,5")
+  expect tab.is_visible("These are whole numbers, but for n/a in row 3.")
+  tab.click("Empty 1 cell")
+  expect tab.value("Type of Qty") == "integer"
+}
+
+test "a name is tidied, and a blank or taken one is refused" {
+  tab = with_sheet("Item,Price\nTea,4")
+  for (typed, notice) in [
+    ("Item", "Another column is already called item."),
+    (" ", "A name needs a letter or a digit."),
+  ] {
+    tab.type("Name of Price", typed)
+    tab.press("enter")
+    expect tab.is_visible(notice) and tab.value("Name of Price") == "price"
+  }
+
+  tab.type("Name of Price", "Unit Cost")
+  tab.press("enter")
+  expect tab.texts(css(".cells th")) == ["Row", "item", "unit_cost"]
+}
+
+test "she's told what was tidied, and can keep the spaces" {
+  tab = with_sheet("Item,Qty\nTea, 4\n,\nJam")
+  expect tab.is_visible("Left out 1 empty row.")
+  expect tab.is_visible("Filled out 1 short row with empty cells.")
+  expect tab.value("Type of Qty") == "integer"
+  tab.click("Trim the spaces round 1 cell")
+  expect tab.value("Type of Qty") == "text"
+}
+
+test "another sheet only replaces her work if she agrees" {
+  tab = with_sheet("Item,Qty\nTea,4")
+  tab.type("Type of Qty", "Text")
+  tab.click("Back")
+  tab.click("Tea shop orders")
+  tab.click("Cancel")
+  tab.click("Carry on")
+  expect tab.value("Type of Qty") == "text"
+
+  tab.click("Back")
+  tab.click("Tea shop orders")
+  tab.click("Replace")
+  expect tab.value("Type of Qty") == "integer" and tab.is_disabled("Undo")
+}
