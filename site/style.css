@@ -65,6 +65,8 @@ body { background: var(--desk) }
 code, .identifier { font-family: var(--mono) }
 input.identifier { font-size: 0.875rem }
 
+code.column { padding: 0.1em 0.35em; border-radius: 4px; background: var(--tint-fill); color: var(--tint); font-size: 0.9em; overflow-wrap: anywhere }
+
 /* The cells of a sheet or a table. */
 .cells { flex: 1; min-height: 0; margin: 0; padding: 0; border: 1px solid var(--border); border-radius: var(--radius); background: var(--card); font-size: 13px }
 .cells :is(td, th) { height: 30px; padding: 0 0.6rem; vertical-align: middle; white-space: nowrap }

@@ -9,6 +9,7 @@ import ./rules/project { Step }
 import ./state
 import ./views/columns_step { ColumnsStep }
 import ./views/paste_step { PasteStep }
+import ./views/tables_step { TablesStep }
 
 type Shortcut = undo | redo
 
@@ -36,7 +37,8 @@ view Page() {
     <tabs.Panel id="steps">
       match state.step {
         :paste => <PasteStep/>
-        else => <ColumnsStep/>
+        :columns => <ColumnsStep/>
+        else => <TablesStep/>
       }
     </tabs.Panel>
     <dialog.ConfirmDialog/>

@@ -3,6 +3,9 @@ import storage
 import extra/undo
 import widgets/toasts
 import ./rules/corrections { Fix }
+import ./rules/discovery
+import ./rules/exceptions
+import ./rules/plan { Plan }
 import ./rules/project { Decisions, Project, Source, Step }
 import ./rules/reading { Reading }
 import ./rules/schema { Schema }
@@ -46,6 +49,10 @@ pub live kinds = @typed.kinds
 pub live changes = corrections.changes(@pasted.sheet, @fixes)
 
 pub live design = Schema.of(@plan, @decisions.main_name, @decisions.headers, @kinds)
+pub live column_names = @design.column_names
+
+pub live suggestions = discovery.suggest(@corrected, @column_names, @kinds)
+pub live unsettled = exceptions.find_all(@corrected, @plan)
 
 pub fn open(new_source: Source, sheet: Sheet, main_name: Str) {
   @history.clear()
@@ -66,13 +73,24 @@ pub fn decide(take next: Decisions) {
   save(next)
 }
 
+// A plan's methods give none for a change that can't be made. Returns whether this one was.
+pub fn replan(next: Plan?) -> ignorable Bool {
+  if next is some(plan) {
+    decide(Decisions { ..@decisions, plan })
+  } else {
+    toasts.show("That would separate the columns of a table's key.", kind: :error)
+  }
+
+  next is not none
+}
+
 // Changes some cells. One odd value can turn a whole column to text, which she needs to know.
 pub fn fix(new_fixes: [Fix]) {
   kinds_before = copy @kinds
   decide(Decisions { ..@decisions, fixes: @fixes + copy new_fixes })
   for column, kind in @kinds {
     if kind != kinds_before[column] {
-      toasts.show("{@design.column_names[column]} is now read as {kind.noun}.", kind: :warning)
+      toasts.show("{@column_names[column]} is now read as {kind.noun}.", kind: :warning)
     }
   }
 }

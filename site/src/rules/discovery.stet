@@ -4,6 +4,7 @@
 import ./dependency { Codes, Partition, Target, commonest, encode, paired }
 import ./kinds { Kind }
 import ./names
+import ./plan { Plan }
 import ./sheet { Sheet }
 
 // Every pair of columns is compared on each row, so only the first rows of a large sheet are used.
@@ -18,17 +19,24 @@ const max_luck_for_pairs = 0.002
 // `nested` has the columns of the suggestions inside this one, which its key determines too.
 pub data Suggestion { name: Text, key: List<Size>, members: List<Size>, nested: List<Size> }
 
+// The plan with this table added. It's none if the plan has left it nothing of its own to take.
+pub fn Suggestion.added_to(self, plan: Plan) -> Plan? {
+  available = plan.available(@key)
+  if not @members.any(column => available.has(column)) { return none }
+  plan.with_group(@name, @key, @members + @nested)
+}
+
 data Column { position: Size, header: Text, kind: Kind, codes: Codes }
 
 // Outer things come before those inside them.
-pub fn suggest(sheet: Sheet, kinds: [Kind]) -> List<Suggestion> {
+pub fn suggest(sheet: Sheet, headers: [Text], kinds: [Kind]) -> List<Suggestion> {
   if sheet.rows.size < 2 { return [] }
 
   row_count = max(max_comparisons / max(sheet.width().pow(2), 1), min_rows_used)
   rows = sheet.rows.first_items(row_count)
   columns = List.filled_by(sheet.width(), position => Column {
     position: Size(position),
-    header: sheet.headers[position],
+    header: headers[position],
     kind: kinds[position],
     codes: encode(rows.map(row => copy row[position])),
   })

@@ -2,10 +2,13 @@ import random
 import ../samples/samples { Sample }
 import ./helpers { Value, generated_sheet, sheet_of }
 import ./kinds { type_column }
-import ./plan { Plan }
 
 fn suggest_for(sheet: Sheet) -> List<Suggestion> {
-  suggest(sheet, List.filled_by(sheet.width(), at => type_column(sheet.column(at), none).kind))
+  suggest(
+    sheet,
+    sheet.headers,
+    List.filled_by(sheet.width(), at => type_column(sheet.column(at), none).kind),
+  )
 }
 
 fn found_in(text: Str) -> List<Text> {

@@ -22,14 +22,20 @@ pub fn Exception.has_majority(self) -> Bool {
 
 // Outer tables come first, since settling an order's customer changes what's known of customers.
 pub fn find_all(sheet: Sheet, plan: Plan) -> List<Exception> {
+  plan.groups.reversed().flat_map(group => find_for(sheet, plan, group.key))
+}
+
+// The exceptions to the one group that has this key.
+pub fn find_for(sheet: Sheet, plan: Plan, key: [Size]) -> List<Exception> {
   require plan.width == sheet.headers.size
 
-  var found = List<Exception>()
-  for group in reverse plan.groups {
-    found.append(gather(sheet, group, contradicting_rows(sheet, group)))
-  }
+  group = plan.groups[plan.find(key) else return []]
+  gather(sheet, group, contradicting_rows(sheet, group))
+}
 
-  found
+// How many rows a group's table has, once its exceptions are settled.
+pub fn count_keys(sheet: Sheet, key: [Size]) -> Int {
+  Set.of(sheet.rows.map(row => pick(row, key)).filter(cells => not is_missing(cells))).size
 }
 
 fn gather(sheet: Sheet, group: Group, rows: [Size]) -> List<Exception> {
@@ -102,7 +108,7 @@ pub fn Exception.twin(self, sheet: Sheet) -> Size? {
 pub fn follow_majority(sheet: Sheet, written: Sheet, plan: Plan) -> List<Fix> {
   var fixes = List<Fix>(), settled = copy sheet, rewritten = copy written
   for group in reverse plan.groups {
-    clear = find_all(settled, plan).filter(it => it.group == group and it.has_majority())
+    clear = find_for(settled, plan, group.key).filter(it => it.has_majority())
     new_fixes = clear.flat_map(it => it.keep(it.versions[0], rewritten))
     settled = with_fixes(settled, clear.flat_map(it => it.keep(it.versions[0], settled)), false)
     rewritten = with_fixes(rewritten, new_fixes, false)

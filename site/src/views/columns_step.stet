@@ -60,7 +60,7 @@ view ColumnRow(column: Size) {
       class="identifier"
       aria-label="Name of {@header}"
       spellcheck="false"
-      value={state.design.column_names[column]}
+      value={state.column_names[column]}
       on.change={rename(column, value)}
     />
     <select aria-label="Type of {@header}" value={@kind} on.change={choose(column, value)}>
@@ -116,7 +116,7 @@ fn rename(column: Size, typed: Str) {
   name = names.column_name(typed)
   if names.snake_case(typed).is_empty() {
     toasts.show("A name needs a letter or a digit.", kind: :error)
-  } else if state.design.column_names.find(name) is some(other) and other != column {
+  } else if state.column_names.find(name) is some(other) and other != column {
     toasts.show("Another column is already called {name}.", kind: :error)
   } else {
     var next = state.decisions

@@ -41,7 +41,7 @@ pub view SheetGrid() {
     if @editing is some(row) and state.written.rows.get(row) is some(written) {
       <ValuesDialog
         title="Row {row + 1}"
-        labels={state.design.column_names}
+        labels={state.column_names}
         initial={written}
         on.save={save_row(row, written, value)}
         on.close={@editing = none}
