@@ -8,6 +8,7 @@ import widgets/tooltips
 import ./rules/project { Step }
 import ./state
 import ./views/columns_step { ColumnsStep }
+import ./views/exceptions_step { ExceptionsStep }
 import ./views/paste_step { PasteStep }
 import ./views/tables_step { TablesStep }
 
@@ -38,7 +39,8 @@ view Page() {
       match state.step {
         :paste => <PasteStep/>
         :columns => <ColumnsStep/>
-        else => <TablesStep/>
+        :tables => <TablesStep/>
+        else => <ExceptionsStep/>
       }
     </tabs.Panel>
     <dialog.ConfirmDialog/>
@@ -60,7 +62,12 @@ view Bar() {
       disabled={@closed.map(step => Int(step))}
       on.select={state.go_to(value)}
     >
-      view label(step) { {step.label} }
+      view label(step) {
+        {step.label}
+        if step == :exceptions and not state.unsettled.is_empty() {
+          <span class="badge danger">{state.unsettled.size.with_commas()}</span>
+        }
+      }
     </tabs.Tabs>
     <div class="history">
       <button

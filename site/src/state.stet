@@ -84,10 +84,17 @@ pub fn replan(next: Plan?) -> ignorable Bool {
   next is not none
 }
 
-// Changes some cells. One odd value can turn a whole column to text, which she needs to know.
-pub fn fix(new_fixes: [Fix]) {
+pub fn fix(take new_fixes: List<Fix>) { set_fixes(@fixes + new_fixes) }
+
+// Gives a cell back what was pasted.
+pub fn restore(row: Size, column: Size) {
+  set_fixes(@fixes.filter(it => it.row != row or it.column != column))
+}
+
+// One odd value can turn a whole column to text, which she needs to know.
+fn set_fixes(take next: List<Fix>) {
   kinds_before = copy @kinds
-  decide(Decisions { ..@decisions, fixes: @fixes + copy new_fixes })
+  decide(Decisions { ..@decisions, fixes: next })
   for column, kind in @kinds {
     if kind != kinds_before[column] {
       toasts.show("{@column_names[column]} is now read as {kind.noun}.", kind: :warning)

@@ -20,6 +20,14 @@ pub fn Exception.has_majority(self) -> Bool {
   @versions.size > 1 and @versions[0].rows.size > @versions[1].rows.size
 }
 
+// The rows to look at first: those that are outvoted, or all of them if none is.
+pub fn Exception.odd_rows(self) -> List<Size> {
+  @versions[if @has_majority() { 1 } else { 0 }..].flat_map(version => copy version.rows)
+}
+
+// Stays the same while the exception lasts, and is no other's.
+pub fn Exception.id(self) -> Text { "{@group.color}:{@rows().min() else 0}" }
+
 // Outer tables come first, since settling an order's customer changes what's known of customers.
 pub fn find_all(sheet: Sheet, plan: Plan) -> List<Exception> {
   plan.groups.reversed().flat_map(group => find_for(sheet, plan, group.key))
@@ -102,6 +110,13 @@ pub fn Exception.twin(self, sheet: Sheet) -> Size? {
   }
 
   twin
+}
+
+// The plan in which the columns in question may differ from row to row, because they stay behind.
+// A table that would have only its key left is removed.
+pub fn Exception.allowed_in(self, plan: Plan) -> Plan? {
+  rest = @group.members.filter(column => not @columns.has(column))
+  if rest.is_empty() { plan.without_group(@group.key) } else { plan.with_members(@group.key, rest) }
 }
 
 // Settles each exception in which one version has the most rows. Ties are left for a person.

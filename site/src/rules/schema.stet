@@ -65,6 +65,9 @@ fn add_table(edit tables: List<Table>, name: Str, color: Size, key: [Size], colu
 
 pub fn Schema.main(self) -> read Table { @tables[@tables.size - 1] }
 
+// The table of one of a plan's groups, or the main one for none.
+pub fn Schema.table_of(self, group: Size?) -> read Table { @tables[group else (@tables.size - 1)] }
+
 // The table that has a column for its own sake, and not as its key.
 pub fn Schema.owner(self, column: Size) -> read Table {
   @tables.first_where(table => table.columns.has(column) and not table.key.has(column))

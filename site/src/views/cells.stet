@@ -5,15 +5,15 @@ import ../rules/schema { Schema }
 import ../rules/sheet { Row }
 
 // A column's width is judged from this many of its cells.
-const rows_measured = 200
+pub const rows_measured = 200
 
 // A sheet's columns aren't known until the page runs, so a table can't have a field for each. Its
 // cells are looked up by the row's number, which counts from 1, and `text` is there to be searched.
 pub data NumberedRow { number: Int, text: Text }
 pub NumberedRow is fields.Fields
 
-pub fn numbered(rows: [Row]) -> List<NumberedRow> {
-  List.filled_by(rows.size, at => NumberedRow { number: at + 1, text: rows[at].join(" ") })
+pub fn numbered(at: Int, row: Row) -> NumberedRow {
+  NumberedRow { number: at + 1, text: row.join(" ") }
 }
 
 // The position of the cell that a column of the table shows, or none for the row's number.

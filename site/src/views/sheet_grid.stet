@@ -1,53 +1,92 @@
 // The corrected sheet, in which any row can be edited. Each column has its table's tint.
 import extra/data_table
 import ../rules/corrections { Fix }
-import ../rules/sheet { Row }
+import ../rules/exceptions { Exception }
+import ../rules/sheet { Row, pick }
 import ../state
-import ./cells
+import ./cells { NumberedRow }
 import ./values_dialog { ValuesDialog }
 
-pub view SheetGrid() {
-  var editing: Size? = none
+live fixed = Set.of(state.changes.map(change => (change.row, change.column)))
 
-  live rows = cells.numbered(state.corrected.rows)
-  live columns = [cells.number_column("Row")]
-    + cells.columns_for(state.design, state.corrected.all_columns(), state.corrected.rows)
-  live table = data_table.table(@rows, row => "{row.number}", @columns, is_paged: false)
-  live fixed = Set.of(state.changes.map(change => (change.row, change.column)))
+live disputed = Set.of(state.unsettled.flat_map(exception => {
+  exception.odd_rows().flat_map(row => exception.columns.map(column => (row, column)))
+}))
+
+pub view SheetGrid() {
+  live rows =
+    List.filled_by(state.corrected.rows.size, at => cells.numbered(at, state.corrected.rows[at]))
+  live order = state.corrected.all_columns()
+  live table = data_table.table(@rows, row => "{row.number}", columns_in(@order), is_paged: false)
 
   <section class="sheet" aria-label="The sheet">
     <header>
       <h2>{state.source.title}</h2>
       <small class="muted">
-        "{state.corrected.rows.size.with_noun("row", "rows")}. Press a row's number to edit it."
+        "{@rows.size.with_noun("row", "rows")}. Press a row's number to edit it."
       </small>
       <data_table.Search table={@table} label="Search the sheet"/>
     </header>
-    <data_table.Table table={@table} label="Sheet" cards={false} class="cells pin-first">
-      view header(_, column) { <cells.Heading column={column}/> }
-      view cell(record, field) {
-        row = Size(record.number - 1)
-        if cells.position(field) is some(column) {
-          <span class="value" class.fixed={@fixed.has((row, column))}>
-            {state.corrected.rows.get(row)?.get(column) else ""}
-          </span>
-        } else {
-          <button class="link" aria-label="Edit row {record.number}" on.click={@editing = row}>
-            "{record.number}"
-          </button>
-        }
-      }
-    </data_table.Table>
-    if @editing is some(row) and state.written.rows.get(row) is some(written) {
-      <ValuesDialog
-        title="Row {row + 1}"
-        labels={state.column_names}
-        initial={written}
-        on.save={save_row(row, written, value)}
-        on.close={@editing = none}
-      />
-    }
+    <EditableRows table={@table} order={@order} label="Sheet"/>
   </section>
+}
+
+// The rows of one exception, with the odd ones and the columns in question first.
+pub view ExceptionGrid(exception: Exception) {
+  live rows = exception.versions.reversed()
+    .flat_map(version => version.rows.map(at => cells.numbered(at, state.corrected.rows[at])))
+  live leading = exception.group.key + exception.columns
+  live order = @leading + state.corrected.all_columns().filter(column => not @leading.has(column))
+  live table = data_table.table(@rows, row => "{row.number}", columns_in(@order), is_paged: false)
+
+  <section class="sheet in-question" aria-label="The rows in question">
+    <header>
+      <h2>"The rows in question"</h2>
+      <small class="muted">
+        "{@rows.size.with_noun("row", "rows")}, for the outlined exception."
+      </small>
+    </header>
+    <EditableRows table={@table} order={@order} label="Rows in question"/>
+  </section>
+}
+
+fn columns_in(order: [Size]) -> List<data_table.Column> {
+  measured = state.corrected.rows.first_items(cells.rows_measured).map(row => pick(row, order))
+  [cells.number_column("Row")] + cells.columns_for(state.design, order, measured)
+}
+
+view EditableRows(table: data_table.table<NumberedRow>, order: [Size], label: Str) {
+  var editing: Size? = none
+
+  <data_table.Table table={table} label={label} cards={false} class="cells pin-first">
+    view header(_, column) { <cells.Heading column={column}/> }
+    view cell(record, field) {
+      row = Size(record.number - 1)
+      if cells.position(field) is some(at) and order.get(at) is some(column) {
+        <span
+          class="value"
+          class.fixed={@fixed.has((row, column))}
+          class.disputed={@disputed.has((row, column))}
+        >
+          {state.corrected.rows.get(row)?.get(column) else ""}
+        </span>
+      } else {
+        <button class="link" aria-label="Edit row {record.number}" on.click={@editing = row}>
+          "{record.number}"
+        </button>
+      }
+    }
+  </data_table.Table>
+  if @editing is some(row) and state.written.rows.get(row) is some(written) {
+    <ValuesDialog
+      key={written}
+      title="Row {row + 1}"
+      labels={state.column_names}
+      initial={written}
+      on.save={save_row(row, written, value)}
+      on.close={@editing = none}
+    />
+  }
 }
 
 fn save_row(row: Size, before: Row, after: Row) {

@@ -20,7 +20,7 @@ pub view SuggestedCard(suggestion: Suggestion, next: Plan) {
   <li class="card suggested tint-0">
     <header>
       <h2>{suggestion.name}</h2>
-      <button aria-label="Accept {suggestion.name}" on.click={state.replan(next)}>
+      <button aria-label="Accept {suggestion.name}" on.click={state.replan(copy next)}>
         <Icon name={icons.plus}/>
         "Accept"
       </button>

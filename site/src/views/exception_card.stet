@@ -1,0 +1,157 @@
+// One exception, with the ways to settle it.
+import ../rules/exceptions { Exception, Version, fill }
+import ../rules/sheet { pick }
+import ../state
+import ./cells { tint }
+import ./column_list { ColumnList }
+import ./values_dialog { ValuesDialog }
+
+const versions_shown = 4
+const row_numbers_shown = 6
+
+// What she's being asked to type.
+type Question = new_values | new_key(rows: List<Size>)
+
+pub view ExceptionCard(exception: Exception, is_current: Bool, on.select) {
+  var asking: Question? = none
+
+  table = state.design.table_of(state.plan.find(exception.group.key))
+  host = state.design.table_of(state.plan.host(exception.group.key))
+
+  <li
+    class="card tint-{tint(table.color)}"
+    aria-current={is_current}
+    on.click={on.select()}
+    on.focusin={on.select()}
+  >
+    <small class="identifier">{table.name}</small>
+    if exception.is_keyless() {
+      <MissingKey exception={exception} on.ask={@asking = value}/>
+    } else {
+      <Disagreement exception={exception} on.ask={@asking = value}/>
+    }
+    <button class="link" on.click={state.replan(exception.allowed_in(state.plan))}>
+      "Nothing's wrong: leave {state.design.names_of(exception.columns).join(", ")} in {host.name}"
+    </button>
+    match @asking {
+      some(:new_values) => <Ask
+        title="The right values"
+        rows={exception.rows()}
+        columns={exception.columns}
+        on.close={@asking = none}
+      />
+      some(:new_key(rows)) => <Ask
+        title="A new key"
+        rows={rows}
+        columns={exception.group.key}
+        is_new_key={true}
+        on.close={@asking = none}
+      />
+      none => {}
+    }
+  </li>
+}
+
+view Disagreement(exception: Exception, on.ask: Question) {
+  var shows_all = false
+
+  versions = exception.versions
+  shown = if @shows_all { versions.size } else { min(versions.size, versions_shown) }
+
+  <h2>
+    <strong>{exception.key.join(" + ")}</strong>
+    " has {versions.size.with_commas()} versions of "
+    <ColumnList columns={exception.columns}/>
+  </h2>
+  for version in versions[..shown] key version.rows[0] {
+    <VersionLine version={version}>
+      <button
+        class="small ghost"
+        aria-label="Give {spoken(version)} its own key"
+        data-tip="These rows are about something else, which needs its own key"
+        on.click={on.ask(:new_key(version.rows))}
+      >
+        "Separate"
+      </button>
+      <button
+        class="small"
+        aria-label="Keep {spoken(version)}"
+        data-tip="Change the other rows to this"
+        on.click={state.fix(exception.keep(version, state.written))}
+      >
+        "Keep this"
+      </button>
+    </VersionLine>
+  }
+  if shown < versions.size {
+    <button class="link" on.click={@shows_all = true}>"Show {versions.size - shown} more"</button>
+  }
+  <button class="link" on.click={on.ask(:new_values)}>"Type something else"</button>
+}
+
+view MissingKey(exception: Exception, on.ask: Question) {
+  live twin = exception.twin(state.corrected)
+
+  key_columns = exception.group.key
+  rows = exception.rows()
+  blanks = exception.columns.map(_ => Text(""))
+
+  <h2>
+    if rows.size == 1 { "A row has " } else { "{rows.size.with_commas()} rows have " }
+    <ColumnList columns={exception.columns}/>
+    " but no "
+    <ColumnList
+      columns={key_columns.filter(column => state.corrected.rows[rows[0]][column].is_empty())}
+    />
+  </h2>
+  <VersionLine version={exception.versions[0]}>
+    if @twin is some(row) {
+      <button
+        class="small"
+        data-tip="Row {row + 1} has these values with that key"
+        on.click={state.fix(fill(rows, key_columns, pick(state.written.rows[row], key_columns)))}
+      >
+        "It's {pick(state.corrected.rows[row], key_columns).join(" + ")}"
+      </button>
+    }
+  </VersionLine>
+  <button class="link" on.click={on.ask(:new_key(rows))}>"Type the key"</button>
+  <button class="link" on.click={state.fix(fill(rows, exception.columns, blanks))}>
+    "Empty these cells"
+  </button>
+}
+
+view VersionLine(version: Version, children: view()) {
+  <div class="version">
+    <div class="says">
+      <b>{spoken(version)}</b>
+      <small class="muted">{row_numbers(version.rows)}</small>
+    </div>
+    children()
+  </div>
+}
+
+view Ask(title: Str, rows: [Size], columns: [Size], is_new_key: Bool = false, on.close) {
+  <ValuesDialog
+    title={title}
+    detail="This is written to {row_numbers(rows)}."
+    labels={state.design.names_of(columns)}
+    initial={pick(state.written.rows[rows[0]], columns)}
+    is_new_key={is_new_key}
+    on.save={state.fix(fill(rows, columns, value))}
+    on.close={on.close()}
+  />
+}
+
+fn spoken(version: Version) -> Text {
+  version.values
+    .map(value => if value.is_empty() { Text("(empty)") } else { copy value })
+    .join(" · ")
+}
+
+fn row_numbers(rows: [Size]) -> Text {
+  numbers = rows.sorted().first_items(row_numbers_shown).map(row => "{row + 1}").join(", ")
+  if rows.size == 1 { return "row {numbers}" }
+  if rows.size <= row_numbers_shown { return "rows {numbers}" }
+  "rows {numbers} and {(rows.size - row_numbers_shown).with_commas()} more"
+}

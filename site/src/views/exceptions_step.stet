@@ -1,0 +1,100 @@
+// The fourth step, where the rows that contradict the split are settled.
+import icons { Icon }
+import ../rules/exceptions
+import ../state
+import ./exception_card { ExceptionCard }
+import ./sheet_grid { ExceptionGrid, SheetGrid }
+import ./workbench { NextButton, Workbench }
+
+const cards_shown = 25
+
+pub view ExceptionsStep() {
+  var chosen = ""
+
+  live open = state.unsettled
+  live current =
+    @open.get(@open.find_where(exception => exception.id() == @chosen) else 0).map(it => copy it)
+  live clear_count = @open.count(exception => exception.has_majority())
+
+  <Workbench
+    title="Settle the exceptions"
+    lead="A table has room for one version of each thing. The split waits until no row says otherwise."
+  >
+    if @open.is_empty() {
+      <p class="alert success" role="status">
+        <Icon name={icons.circle_check}/>
+        "No row contradicts the split."
+      </p>
+    } else if @clear_count > 1 {
+      <div class="row">
+        <button on.click={follow_majority()}>
+          <Icon name={icons.check_check}/>
+          "Go with the majority"
+        </button>
+        <small class="muted">
+          "{@clear_count.with_commas()} of {@open.size.with_commas()} have one."
+        </small>
+      </div>
+    }
+    <ul class="exceptions stack" tabindex="-1" hidden={@open.is_empty()}>
+      for exception in @open.first_items(cards_shown) key exception.id() {
+        <ExceptionCard
+          exception={exception}
+          is_current={@current?.id() == exception.id()}
+          on.select={@chosen = exception.id()}
+        />
+      }
+    </ul>
+    if @open.size > cards_shown {
+      <p class="muted">
+        "There are {(@open.size - cards_shown).with_commas()} more. So many may mean that a table has a column that isn't its own."
+      </p>
+    }
+    <Corrections/>
+    view preview() {
+      if @current is some(exception) {
+        <ExceptionGrid key={exception.id()} exception={exception}/>
+      }
+      <SheetGrid/>
+    }
+    view next() {
+      if not @open.is_empty() {
+        <small class="left" role="status">"{@open.size.with_commas()} left to settle"</small>
+      }
+      <NextButton step={:sql} label="Apply the split" disabled={not @open.is_empty()}/>
+    }
+  </Workbench>
+}
+
+fn follow_majority() {
+  state.fix(exceptions.follow_majority(state.corrected, state.written, state.plan))
+}
+
+// Every cell that no longer has what was pasted, each of which can be put back.
+view Corrections() {
+  if state.changes.is_empty() { return }
+
+  <h2>"{state.changes.size.with_noun("cell", "cells")} corrected"</h2>
+  <ul class="corrections card">
+    for change in state.changes key (change.row, change.column) row_height 56 {
+      place = "row {change.row + 1}, {state.column_names.get(change.column) else ""}"
+      <li>
+        <div>
+          <small class="muted">{place}</small>
+          <p><del>{or_empty(change.before)}</del> " → " <ins>{or_empty(change.after)}</ins></p>
+        </div>
+        <button
+          class="ghost small"
+          aria-label="Put back {place}"
+          on.click={state.restore(change.row, change.column)}
+        >
+          "Put back"
+        </button>
+      </li>
+    }
+  </ul>
+}
+
+fn or_empty(cell: Str) -> Str {
+  if cell.is_empty() { "(empty)" } else { cell }
+}

@@ -1,0 +1,99 @@
+import test_tabs { BrowserTab, css, role }
+import ./helpers { with_sample }
+
+with test_tabs
+
+fn at_exceptions(sample: Str) -> BrowserTab {
+  tab = with_sample(sample)
+  for button in ["Find the tables", "Accept all", "Check every row"] { tab.click(button) }
+  tab
+}
+
+fn questions(tab: BrowserTab) -> List<Text> { tab.texts(css(".exceptions > li > h2")) }
+
+fn corrections(tab: BrowserTab) -> List<Text> { tab.texts(css(".corrections p")) }
+
+test "the split waits until every exception is settled" {
+  tab = at_exceptions("Tea shop orders")
+  expect questions(tab) == [
+    "maya@example.com has 2 versions of address",
+    "05401 has 2 versions of city",
+    "0027 has 2 versions of unit_price",
+  ]
+  expect tab.texts(css(".says small"))[..2] == ["rows 1, 2, 9, 10", "row 24"]
+  expect tab.texts(css(".in-question .disputed")) == ["80 Brighton Ave"]
+
+  for answer in ["Keep 12 Linden St", "Keep Burlington", "Keep 11.00"] {
+    expect tab.is_disabled("Apply the split")
+    tab.click(answer)
+  }
+
+  expect tab.is_visible("No row contradicts the split.") and not tab.is_disabled("Apply the split")
+  expect corrections(tab)
+    == ["$1.10 → $11.00", "80 Brighton Ave → 12 Linden St", "Burlingon → Burlington"]
+
+  tab.click("Put back row 34, city")
+  expect questions(tab) == ["05401 has 2 versions of city"] and tab.is_disabled("Apply the split")
+}
+
+test "the rarer version can win, and a double click settles only one exception" {
+  tab = at_exceptions("Tea shop orders")
+  tab.double_click("Keep 80 Brighton Ave")
+  expect corrections(tab) == List.filled(4, Text("12 Linden St → 80 Brighton Ave"))
+  expect tab.is_visible("2 left to settle")
+}
+
+test "the majority settles them in one step, which Undo takes back" {
+  tab = at_exceptions("Tea shop orders")
+  tab.click("Go with the majority")
+  expect tab.is_visible("3 cells corrected") and questions(tab) == []
+  tab.click("Undo")
+  expect tab.is_visible("3 left to settle")
+}
+
+test "a value of her own goes to all the key's rows" {
+  tab = at_exceptions("Tea shop orders")
+  tab.click(css(".exceptions li:last-child button", text: "Type something else"))
+  tab.type("unit_price", "$12")
+  tab.click("Save")
+  expect tab.is_visible("6 cells corrected") and questions(tab).size == 2
+}
+
+test "if both addresses are right, the address belongs to the order" {
+  tab = at_exceptions("Tea shop orders")
+  tab.click("Nothing's wrong: leave address in orders")
+  expect questions(tab).size == 2 and corrections(tab) == []
+  tab.click("Back")
+  expect tab.texts(css(".cards > li:first-child .chip"))
+    == ["order_date ×", "customer_email ×", "address ×"]
+}
+
+test "two people with one name are separated by a key that's really new" {
+  tab = at_exceptions("Pottery class bookings")
+  tab.click("Give 0161 496 0190 its own key")
+  for (name, refusal) in [
+    ("Sam Lee ", "That's the key it has now."),
+    (" ", "A key can't be blank."),
+  ] {
+    tab.type("student", name)
+    tab.click("Save")
+    expect tab.texts(role(:alert)) == [refusal]
+  }
+
+  tab.type("student", "Samuel Lee")
+  tab.click("Save")
+  expect corrections(tab) == ["Sam Lee → Samuel Lee", "Sam Lee → Samuel Lee"]
+  expect not questions(tab).any(question => question.contains("Lee"))
+}
+
+test "a missing key is filled in from a row that matches, or its row is emptied" {
+  tab = at_exceptions("Pottery class bookings")
+  expect questions(tab)[1] == "A row has class, day and teacher_email but no class_code"
+  tab.click(css(".exceptions li:nth-child(2) button", text: "It's H1"))
+  expect corrections(tab) == ["(empty) → H1"]
+  expect questions(tab) == ["Sam Lee has 2 versions of phone"]
+
+  tab.click("Undo")
+  tab.click(css(".exceptions li:first-child button", text: "Empty these cells"))
+  expect corrections(tab) == ["£30 → (empty)"]
+}
