@@ -8,16 +8,27 @@ import ./sheet { Row, Sheet, pick }
 // What some rows say, in the columns that are in question.
 pub data Version { values: Row, rows: List<Size> }
 
-// One key whose rows disagree in `columns`, with the commonest version first. If the key is
-// missing, there's just one version, and `columns` are those that have a value all the same.
+// One key whose rows disagree in `columns`. The fullest version is first, and then the commonest.
+// If the key is missing, there's one version, and `columns` are those that have a value anyway.
 pub data Exception { group: Group, key: Row, columns: List<Size>, versions: List<Version> }
 
 pub fn Exception.is_keyless(self) -> Bool { is_missing(@key) }
 
 pub fn Exception.rows(self) -> List<Size> { @versions.flat_map(version => copy version.rows) }
 
+// Whether the first version beats all the others. Empty cells have no vote, or an address that was
+// typed once and left blank on a customer's other rows would be erased.
 pub fn Exception.has_majority(self) -> Bool {
-  @versions.size > 1 and @versions[0].rows.size > @versions[1].rows.size
+  @versions.size > 1 and @versions[1..].all(other => @versions[0].beats(other))
+}
+
+fn Version.beats(self, other: Version) -> Bool {
+  for at, value in other.values {
+    if value.is_empty() or value == @values[at] { continue }
+    if @values[at].is_empty() or @rows.size <= other.rows.size { return false }
+  }
+
+  true
 }
 
 // The rows to look at first: those that are outvoted, or all of them if none is.
@@ -67,7 +78,7 @@ fn describe(sheet: Sheet, group: Group, rows: [Size]) -> Exception {
   versions = rows
     .group_by(at => pick(sheet.rows[at], columns))
     .map((values, same) => Version { values, rows: same })
-    .sorted_by(version => -version.rows.size)
+    .sorted_by(version => (version.values.count(value => value.is_empty()), -version.rows.size))
   Exception { group, key, columns, versions }
 }
 
@@ -119,7 +130,7 @@ pub fn Exception.allowed_in(self, plan: Plan) -> Plan? {
   if rest.is_empty() { plan.without_group(@group.key) } else { plan.with_members(@group.key, rest) }
 }
 
-// Settles each exception in which one version has the most rows. Ties are left for a person.
+// Settles each exception that has a majority. Ties are left for a person.
 pub fn follow_majority(sheet: Sheet, written: Sheet, plan: Plan) -> List<Fix> {
   var fixes = List<Fix>(), settled = copy sheet, rewritten = copy written
   for group in reverse plan.groups {

@@ -73,3 +73,13 @@ test "answering every question always allows the split" (
 
   expect split(sheet, plan).join() == sheet.rows
 }
+
+test "a value that was typed once outvotes any number of empty cells" {
+  sheet = sheet_of("customer,street\nAda,\nAda,Mill Rd\nAda,")
+  expect follow_majority(sheet, sheet, plan_of(2, [([0], [1])])) == fill([0, 2], [1], ["Mill Rd"])
+}
+
+test "the majority never empties a cell" (rows: List<[Value; 4]>, wishes: List<Wish>) {
+  sheet = generated_sheet(rows)
+  expect follow_majority(sheet, sheet, generated_plan(wishes)).all(fix => not fix.value.is_empty())
+}

@@ -32,7 +32,7 @@ pub view ExceptionsStep() {
           "Go with the majority"
         </button>
         <small class="muted">
-          "{@clear_count.with_commas()} of {@open.size.with_commas()} have one."
+          "Settles {@clear_count.with_commas()}. Empty cells have no vote."
         </small>
       </div>
     }
