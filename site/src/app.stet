@@ -10,6 +10,7 @@ import ./state
 import ./views/columns_step { ColumnsStep }
 import ./views/exceptions_step { ExceptionsStep }
 import ./views/paste_step { PasteStep }
+import ./views/sql_step { SqlStep }
 import ./views/tables_step { TablesStep }
 
 type Shortcut = undo | redo
@@ -40,7 +41,8 @@ view Page() {
         :paste => <PasteStep/>
         :columns => <ColumnsStep/>
         :tables => <TablesStep/>
-        else => <ExceptionsStep/>
+        :exceptions => <ExceptionsStep/>
+        :sql => <SqlStep/>
       }
     </tabs.Panel>
     <dialog.ConfirmDialog/>

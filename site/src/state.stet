@@ -10,6 +10,7 @@ import ./rules/project { Decisions, Project, Source, Step }
 import ./rules/reading { Reading }
 import ./rules/schema { Schema }
 import ./rules/sheet { Sheet }
+import ./rules/split { Database }
 
 var history = undo.History<Decisions>.new(max_steps: 200)
 
@@ -53,6 +54,13 @@ pub live column_names = @design.column_names
 
 pub live suggestions = discovery.suggest(@corrected, @column_names, @kinds)
 pub live unsettled = exceptions.find_all(@corrected, @plan)
+
+// It's none while any row contradicts the plan. All the SQL comes from this.
+pub live database = applied(@corrected, @plan)
+
+fn applied(sheet: Sheet, chosen: Plan) -> Database? {
+  split.split(sheet, chosen) catch _ { return none }
+}
 
 pub fn open(new_source: Source, sheet: Sheet, main_name: Str) {
   @history.clear()

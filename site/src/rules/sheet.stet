@@ -1,4 +1,5 @@
 // A spreadsheet, as a rectangle of text. An empty cell is "", which becomes NULL in a database.
+import csv
 
 pub type Row = List<Text>
 
@@ -24,6 +25,14 @@ pub fn Sheet.column(self, column: Size) -> List<Text> {
   require column < @headers.size
 
   @rows.map(row => row[column])
+}
+
+// Writes every cell exactly as it is, with no marks for a spreadsheet's sake.
+pub fn Sheet.to_csv(self) -> Text {
+  var writer = csv.Writer.for_programs(',')
+  writer.write_row(@headers)
+  for row in @rows { writer.write_row(row) }
+  writer.take_text()
 }
 
 // The cells that a row has in some of its columns.

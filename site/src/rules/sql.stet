@@ -10,9 +10,12 @@ const rows_per_insert = 500
 // Leaves room for larger amounts than the sheet has so far.
 const min_precision = 12
 
-pub table Dialect | label: Str {
-  postgres        | "PostgreSQL"
-  sqlite          | "SQLite"
+// Postgres may refuse to index a key of much more than this.
+const max_key_bytes = 2600
+
+pub table Dialect | label: Str   | load_command: Str {
+  postgres        | "PostgreSQL" | "psql -f tables.sql my_database"
+  sqlite          | "SQLite"     | "sqlite3 my.db < tables.sql"
 }
 
 pub Dialect is Json
@@ -27,6 +30,18 @@ pub fn script(schema: Schema, database: Database, dialect: Dialect) -> Text {
   for at, table in schema.tables { parts.append(inserts(schema, table, contents[at])) }
   parts.push("COMMIT;\n")
   parts.join("\n\n")
+}
+
+// The tables that Postgres may not load, because a key is too long.
+pub fn with_long_keys(schema: Schema, database: Database) -> List<Text> {
+  var found = List<Text>()
+  for at, lookup in database.lookups {
+    if lookup.any((key, _) => key.sum(cell => cell.size) > max_key_bytes) {
+      found.push(schema.tables[at].name)
+    }
+  }
+
+  found
 }
 
 fn create(schema: Schema, table: Table, rows: [Row], dialect: Dialect) -> Text {

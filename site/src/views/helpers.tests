@@ -3,7 +3,7 @@ import test_tabs { BrowserTab, css, open_tab }
 
 pub fn with_sheet(text: Str) -> BrowserTab {
   tab = open_tab("/")
-  tab.type("Your sheet", text)
+  tab.paste("Your sheet", text)
   tab.click("Read the sheet")
   tab
 }

@@ -1,0 +1,119 @@
+// The last step, which hands over the SQL.
+import icons { Icon }
+import storage
+import widgets/toasts
+import ../rules/split { Database }
+import ../rules/sql { Dialect }
+import ../state
+import ./cells { tint }
+import ./diagram { Diagram }
+import ./outputs { Outputs }
+import ./workbench { NextButton, Workbench }
+
+live dialect = storage.slot("dialect", Dialect.postgres, shows_notice: false)
+
+pub view SqlStep() {
+  if state.database is some(database) { <Finished database={database}/> } else { <Blocked/> }
+}
+
+view Blocked() {
+  rows = Set.of(state.unsettled.flat_map(exception => exception.odd_rows())).size
+
+  <Workbench title="Not yet" lead="The split can't be applied while any row contradicts it.">
+    <p class="alert danger" role="alert">
+      "There's no SQL until you've settled {state.unsettled.size.with_noun("exception", "exceptions")}, in {rows.with_noun("row", "rows")}."
+    </p>
+    view preview() { <Diagram/> }
+    view next() {
+      <NextButton step={:exceptions} label="Go to the exceptions"/>
+    }
+  </Workbench>
+}
+
+view Finished(database: Database) {
+  live script = sql.script(state.design, database, @dialect.value)
+  live long_keys = sql.with_long_keys(state.design, database)
+
+  <Workbench
+    title="{state.design.tables.size.with_noun("table", "tables")}, ready to load"
+    lead="Each is created and filled before any table that refers to it."
+  >
+    <LoadOrder database={database}/>
+    <p class="alert success" role="status">
+      <Icon name={icons.circle_check}/>
+      "Joined back, they give the corrected sheet exactly: {database.main.size.with_noun("row", "rows")}, in the same order."
+    </p>
+    <div class="stack load">
+      <div class="segmented" role="group" aria-label="Database">
+        for choice in Dialect.all {
+          <button aria-pressed={choice == @dialect.value} on.click={@dialect.set(choice)}>
+            {choice.label}
+          </button>
+        }
+      </div>
+      <code>{@dialect.value.load_command}</code>
+    </div>
+    if @dialect.value == :postgres and not @long_keys.is_empty() {
+      <p class="alert warning" role="alert">
+        "A key in {@long_keys.join(" and ")} may be too long for Postgres. Go back, and choose a shorter one."
+      </p>
+    }
+    <div>
+      <button
+        class="link"
+        on.click={download("corrected.csv", "text/csv", state.corrected.to_csv())}
+      >
+        "Download the corrected sheet as CSV"
+      </button>
+    </div>
+    view preview() {
+      <Diagram/>
+      <Outputs database={database} script={@script}/>
+    }
+    view next() {
+      <div class="row">
+        <button on.click={copy_script(@script)}><Icon name={icons.clipboard}/>"Copy SQL"</button>
+        <button class="primary" on.click={download("tables.sql", "application/sql", @script)}>
+          <Icon name={icons.download}/>
+          "Download"
+        </button>
+      </div>
+    }
+  </Workbench>
+}
+
+view LoadOrder(database: Database) {
+  tables = state.design.tables
+
+  <ol class="card order">
+    for at, table in tables key table.color {
+      <li class="tint-{tint(table.color)}">
+        <div>
+          <code class="column">{table.name}</code>
+          if not table.links.is_empty() {
+            <small class="muted">
+              "after {table.links.map(link => copy tables[link].name).join(", ")}"
+            </small>
+          }
+        </div>
+        <span class="number">
+          {(database.lookups.get(at)?.size else database.main.size).with_noun("row", "rows")}
+        </span>
+      </li>
+    }
+  </ol>
+}
+
+fn download(name: Str, content_type: Str, text: Str) {
+  Files.download(Files.from_bytes(name, content_type, text))
+}
+
+action copy_script(script: Text) {
+  skip if running
+
+  if await Clipboard.write(script) {
+    toasts.show("Copied the SQL.", kind: :success)
+  } else {
+    toasts.show("This browser wouldn't copy it. Download it instead.", kind: :error)
+  }
+}

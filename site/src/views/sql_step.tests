@@ -1,0 +1,89 @@
+import test_tabs { BrowserTab, css, role }
+import ./helpers { shown_cells, with_sheet }
+
+with test_tabs
+
+const orders = """
+  Customer,Zip,Item
+  Ada,02134,tea
+  Bob,10001,tea
+  Ada,02134,jam
+  Bob,10001,oats
+  Ada,02143,oats
+  Bob,10001,rice
+  ,,jam
+  """
+
+fn with_customers() -> BrowserTab {
+  tab = with_sheet(orders)
+  tab.click("Find the tables")
+  tab.click("Accept customers")
+  tab
+}
+
+fn finished() -> BrowserTab {
+  tab = with_customers()
+  for button in ["Check every row", "Keep 02134", "Apply the split"] { tab.click(button) }
+  tab
+}
+
+test "there's no SQL while a row contradicts the split, however she gets there" {
+  tab = with_customers()
+  tab.click(role(:tab, "SQL"))
+  expect tab.texts(role(:alert)) == ["There's no SQL until you've settled 1 exception, in 1 row."]
+  expect not tab.is_visible("Download") and not tab.screen().contains("CREATE TABLE")
+
+  for button in ["Go to the exceptions", "Keep 02134", "Apply the split"] { tab.click(button) }
+  expect tab.is_visible("Download") and tab.screen().contains("CREATE TABLE")
+
+  tab.click("Undo")
+  expect tab.is_disabled("Apply the split")
+}
+
+test "each table's rows are shown, and so is their join" {
+  tab = finished()
+  expect tab.texts(css(".order code")) == ["customers", "records"]
+  expect tab.texts(css(".order .number")) == ["2 rows", "7 rows"]
+
+  tab.click(role(:tab, "customers"))
+  expect shown_cells(tab) == ["Ada", "02134", "Bob", "10001"]
+  tab.click(role(:tab, "records"))
+  expect tab.texts(css(".cells th")) == ["id", "customer", "item"]
+  tab.click("Joined back")
+  expect shown_cells(tab)[12..]
+    == ["Ada", "02134", "oats", "Bob", "10001", "rice", "NULL", "NULL", "jam"]
+}
+
+test "the script is copied and downloaded for the database that she chose" {
+  tab = finished()
+  tab.click("Copy SQL")
+  expect tab.copied()?.starts_with("BEGIN;") == true
+
+  tab.click("SQLite")
+  tab.reload()
+  tab.click("Download")
+  tab.click("Download the corrected sheet as CSV")
+  [script, sheet] = tab.downloads() else panic("there are two files")
+  expect script.text().starts_with("PRAGMA")
+    and script.text().contains("('Ada', '02134'),\n  ('Bob', '10001');")
+  expect sheet.text() == "{orders.replace("02143", "02134")}\n".replace("\n", "\r\n")
+}
+
+test "a sheet with nothing to split is one table" {
+  tab = with_sheet("Team,City\nOwls,Ayr")
+  tab.click("Find the tables")
+  tab.click("Keep it as one table")
+  expect tab.is_visible("1 table, ready to load")
+}
+
+test "she's warned of a key that Postgres may refuse" {
+  (a, b) = ("a".repeat(2601), "b")
+  tab = with_sheet("Note,Tag\n{a},x\n{a},x\n{b},y\n{b},y")
+  for button in ["Find the tables", "Accept notes", "Check every row", "Apply the split"] {
+    tab.click(button)
+  }
+
+  expect tab.has_text(role(:alert), "A key in notes may be too long for Postgres.")
+  tab.click("SQLite")
+  expect tab.count(role(:alert)) == 0
+}
