@@ -6,7 +6,7 @@ import ./sheet { Row, Sheet, cells_in, pick }
 // A new table's rows, which give the members for each key. As a Map, it can't have a key twice.
 pub type Lookup = Map<Row, Row>
 
-pub type Contradicted { pub readonly group: Size }
+pub data Contradicted { group: Size }
 
 // A sheet after its split. `main` has a row for each of the sheet's, and `lookups` has a table for
 // each of the plan's groups. Only proofs can see `source`, so a join has just the tables to go on.

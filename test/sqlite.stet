@@ -1,0 +1,105 @@
+// Loads each script into a real SQLite, with its foreign keys on, and checks that the join query
+// gives back the corrected sheet.
+import csv
+import exec
+import random
+import ../site/src/rules/corrections
+import ../site/src/rules/discovery
+import ../site/src/rules/exceptions
+import ../site/src/rules/kinds { Kind }
+import ../site/src/rules/plan { Plan }
+import ../site/src/rules/reading
+import ../site/src/rules/schema { Schema }
+import ../site/src/rules/sheet { Sheet }
+import ../site/src/rules/split
+import ../site/src/rules/sql
+import ../site/src/samples/samples { Sample }
+
+// It has reserved and repeated names, quotes, line breaks, keys that differ only in their case or
+// their zeros, repeated rows, a row with no key, and the largest numbers that are allowed.
+const awkward = `
+  Order,Select,select,id,Größe,When
+  007,"it's ""x""",yes,999999999999999999,9999999999999.99,2026-01-02 03:04
+  7,'); DROP TABLE main; --,no,-1,-0.10,
+  007,"it's ""x""",yes,999999999999999999,9999999999999.99,2026-01-02 03:04
+  a,"two
+  .quit
+  lines;",,0,1,2026-01-02T03:04:05
+  A,back\slash,no,,"1,000",2026-12-31 23:59
+  ,,,5,0.5,2026-12-31 23:59
+  `
+
+fn large_sheet() -> Text {
+  var rng = random.new(1), text = "Customer,Street,Zip,City,SKU,Price,Qty"
+  for row in 0..50_000 {
+    (customer, product) = (rng.below(4000), rng.below(300))
+    street = if row % 500 == 0 { "typo" } else { "{customer} Mill Rd" }
+    zip = customer % 200
+    text.add(
+      "\nc{customer},{street},{zip.zero_pad(5)},t{zip},p{product},{product}.50,{rng.below(9)}"
+    )
+  }
+
+  text
+}
+
+fn accept_suggestions(sheet: Sheet, kinds: [Kind]) -> Plan {
+  var plan = Plan(sheet.width())
+  for suggestion in discovery.suggest(sheet, sheet.headers, kinds) {
+    plan = suggestion.added_to(plan) else panic("a suggestion was refused")
+  }
+
+  plan
+}
+
+// Follows the majority, and empties what has no key.
+fn settle(take sheet: Sheet, plan: Plan) -> Sheet {
+  var settled = corrections.with_fixes(sheet, exceptions.follow_majority(sheet, sheet, plan), false)
+  while exceptions.find_all(settled, plan).first() is some(it) {
+    blanks = it.columns.map(_ => Text(""))
+    fixes = exceptions.fill(
+      it.rows(),
+      it.columns,
+      if it.is_keyless() { blanks } else { it.versions[0].values },
+    )
+    settled = corrections.with_fixes(settled, fixes, false)
+  }
+
+  settled
+}
+
+// SQLite prints true as 1, and a decimal without its last zeros.
+fn is_same(printed: Str, cell: Str, kind: Kind) -> Bool {
+  if cell.is_empty() { return printed.is_empty() }
+  match kind {
+    :boolean => printed == if cell == "true" { "1" } else { "0" }
+    :decimal => printed == cell.without_trailing_zeros()
+    else => printed == cell
+  }
+}
+
+fn check(text: Str, table_count: Int, own_plan: Plan? = none) {
+  pasted = reading.read(text).sheet
+  typed = corrections.with_kinds(pasted, List.filled(pasted.width(), none))
+  plan = own_plan else accept_suggestions(typed.sheet, typed.kinds)
+  corrected = settle(typed.sheet, plan)
+  design = Schema.of(plan, "main", corrected.headers, typed.kinds)
+  if design.tables.size != table_count { panic("it made {design.tables.size} tables") }
+
+  input = sql.script(design, split.split(corrected, plan), :sqlite) + sql.join_query(design)
+  start = exec.Start { input_permit: exec.any_input() }
+  joined = csv.rows(exec.output("sqlite3 -bail -csv", start, timeout: 60s, input: input.bytes), ',')
+  if joined.size != corrected.rows.size { panic("the join has {joined.size} rows") }
+  for at, row in corrected.rows {
+    for column, cell in row {
+      printed = joined[at][column]
+      if not is_same(printed, cell, typed.kinds[column]) { panic("{cell} came back as {printed}") }
+    }
+  }
+}
+
+fn main() {
+  for sample in Sample.all { check(sample.text, 5) }
+  check(awkward, 2, own_plan: Plan(6).with_group("Group", [0], [1, 2]))
+  check(large_sheet(), 4)
+}
