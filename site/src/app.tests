@@ -1,0 +1,88 @@
+import random
+import test_tabs { css, open_blank_tab, open_tab, role }
+import ./views/helpers { with_sample }
+
+with test_tabs
+
+test "the later steps are closed until there's a sheet, and once it's forgotten" {
+  tab = open_tab("/")
+  expect tab.is_disabled(role(:tab, "Tables"))
+  tab.click("Tea shop orders")
+  expect not tab.is_disabled(role(:tab, "Tables"))
+
+  tab.click("Back")
+  tab.click("Forget it")
+  tab.reload()
+  expect tab.is_disabled(role(:tab, "Tables")) and not tab.is_visible("Carry on")
+}
+
+test "Undo goes back to the step where the decision was made" {
+  tab = with_sample("Tea shop orders")
+  for button in ["Find the tables", "Accept all", "Check every row", "Undo"] { tab.click(button) }
+  expect tab.is_visible("Choose the tables") and tab.is_visible("Keep it as one table")
+}
+
+test "saved decisions that don't suit their sheet are dropped" {
+  tab = with_sample("Tea shop orders")
+  saved = tab.stored(:local, "project") else panic("it was saved")
+  damaged = saved.replace(`"fixes":[]`, `"fixes":[{"row":99,"column":0,"value":"x"}]`)
+  expect damaged != saved
+  tab.store(:local, "project", damaged)
+  tab.reload()
+  expect tab.is_visible("Check the columns")
+}
+
+test "every step fits a phone" {
+  tab = open_tab("/")
+  tab.resize(375, 740)
+  steps = [
+    "Tea shop orders",
+    "Find the tables",
+    "Accept all",
+    "Check every row",
+    "Go with the majority",
+    "Apply the split",
+  ]
+  for button in steps {
+    expect not tab.overflows_horizontally(css("html"))
+    tab.click(button)
+  }
+
+  expect not tab.overflows_horizontally(css("html"))
+}
+
+test "no run of clicks and keys breaks the page" {
+  set_time_limit(180s)
+  tab = with_sample(each("Tea shop orders", "Pottery class bookings"))
+  for button in ["Find the tables", "Accept all"] { tab.click(button) }
+  if each(false, true) { tab.click("Check every row") }
+  tab.run_random_steps(60)
+}
+
+test "a file of 20,000 rows goes through every step" {
+  set_time_limit(180s)
+  var rng = random.new(1), text = "Customer,Street,Zip,City,SKU,Price,Day,Qty"
+  for row in 0..20_000 {
+    (customer, product) = (rng.below(2000), rng.below(300))
+    street = if row % 500 == 0 { "typo" } else { "{customer} Mill Rd" }
+    place = "{(customer % 200).zero_pad(5)},t{customer % 200}"
+    text.add(
+      "\nc{customer},{street},{place},p{product},${product}.50,{row % 28 + 1}/1/2026,{rng.below(9)}"
+    )
+  }
+
+  tab = open_tab("/")
+  tab.add_file("orders.csv", "text/csv", text.bytes)
+  tab.drop_files("Your sheet", ["orders.csv"])
+  for button in [
+    "Find the tables",
+    "Accept all",
+    "Check every row",
+    "Go with the majority",
+    "Apply the split",
+  ] {
+    tab.click(button)
+  }
+
+  expect tab.texts(css(".order .number")) == ["300 rows", "200 rows", "2,000 rows", "20,000 rows"]
+}
