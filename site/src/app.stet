@@ -20,6 +20,13 @@ const commands: List<Command<Shortcut>> = [
   Command { id: :redo, label: "Redo", keys: "mod+shift+z" },
 ]
 
+// On a phone the whole page scrolls, and a step would otherwise open partway down.
+task start_at_top {
+  restart on state.step
+
+  Window.scroll_into_view("bar")
+}
+
 view Page() {
   var listener = shortcuts.Listener()
 
@@ -54,7 +61,7 @@ view Page() {
 view Bar() {
   live closed = Step.all.filter(step => step != :paste and not state.has_sheet)
 
-  <header class="bar">
+  <header id="bar" class="bar">
     <span class="brand"><Icon name={icons.table_2}/>"One Sheet Into Tables"</span>
     <tabs.Tabs
       id="steps"

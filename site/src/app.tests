@@ -1,6 +1,6 @@
 import random
 import test_tabs { css, open_blank_tab, open_tab, role }
-import ./views/helpers { with_sample }
+import ./views/helpers { with_sample, with_sheet }
 
 with test_tabs
 
@@ -49,6 +49,27 @@ test "every step fits a phone" {
   }
 
   expect not tab.overflows_horizontally(css("html"))
+}
+
+test "on a phone, a step opens at its top" {
+  tab = open_tab("/")
+  tab.resize(375, 500)
+  tab.click("Tea shop orders")
+  expect tab.bounding_box(css(".bar")).y == 0.0
+}
+
+test "another tab can swap in a smaller sheet at any step" {
+  small = with_sheet("a,b\n1,2")
+  step = css(".bar [role=tab]:nth-of-type({each(2..6)})")
+  small.click(step)
+  saved = small.stored(:local, "project") else panic("it was saved")
+  heading = small.texts(css("h1"))
+
+  tab = open_tab("/", browser: "other")
+  for button in ["Tea shop orders", "Find the tables", "Accept all"] { tab.click(button) }
+  tab.click(step)
+  tab.store(:local, "project", saved)
+  expect tab.texts(css("h1")) == heading
 }
 
 test "no run of clicks and keys breaks the page" {

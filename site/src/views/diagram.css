@@ -20,6 +20,10 @@ text { font: 12.5px var(--mono) }
 .key { fill: none; stroke: var(--tint); stroke-width: 1.4; stroke-linecap: round }
 .count, .kind { fill: var(--muted-foreground); font: 11px var(--font-sans); text-anchor: end }
 
+@media (width < 40rem) {
+  .diagram { height: 12rem }
+}
+
 @media (prefers-reduced-motion: no-preference) {
   .table { transition: transform 250ms }
   .table, .link { animation: appear 350ms }

@@ -10,7 +10,7 @@
 }
 
 h1 { font-size: clamp(1.9rem, 3.4vw, 2.9rem); line-height: 1.1; letter-spacing: -0.025em }
-h1 em { color: var(--primary-text); font-family: Charter, Georgia, "Liberation Serif", serif; font-weight: 500; white-space: nowrap }
+h1 em { display: block; color: var(--primary-text); font-family: Charter, Georgia, "Liberation Serif", serif; font-weight: 500; white-space: nowrap }
 .pitch p { max-width: 34rem; margin: 1rem 0 2rem; color: var(--muted-foreground); font-size: 1.1rem }
 
 textarea { field-sizing: fixed; height: 15rem; max-height: none; font: 0.85rem/1.5 var(--mono); tab-size: 12 }
