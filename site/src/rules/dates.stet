@@ -8,8 +8,8 @@ const separators = ascii_set("/.-")
 pub fn read_iso(cell: Str) -> Text? {
   date = try time.Date.parse(cell)
 
-  // Postgres has no year 0.
-  if date.year < 1 { return none }
+  // Anything far from our own time, such as 01-15-0042, is likelier to be a part number.
+  if not (1600 <= date.year <= 2200) { return none }
   "{date}"
 }
 

@@ -66,3 +66,8 @@ test "any cells can be typed" (cells: List<Text>, chosen: Kind?) {
   expect typed(cells, chosen: chosen).1.map(cell => cell.is_empty())
     == cells.map(cell => cell.is_empty())
 }
+
+test "a part number isn't taken for a date" {
+  cells: List<Text> = [each("01-15-0042", "01-15-7310", "0042-01-15")]
+  expect typed(cells) == (:text, cells)
+}

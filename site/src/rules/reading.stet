@@ -59,7 +59,14 @@ pub fn read(text: Str, has_headers: Bool = true) -> Reading fails Problem {
 fn split_lines(text: Str) -> List<Line> fails Problem {
   // A text field makes the same change, so a file reads just as its pasted text would.
   plain = text.replace("\r\n", "\n").replace("\r", "\n")
-  separator = csv.guess_separator(plain)
+
+  // A spreadsheet copies its cells with tabs between them, and doesn't quote their commas.
+  separator: csv.Separator = if plain.cut('\n').0.has('\t') {
+    '\t'
+  } else {
+    csv.guess_separator(plain)
+  }
+
   leniency = csv.Leniency { quotes: :allow_stray, trim_around_quotes: separator != '\t' }
   repaired = csv.repair(plain, separator, leniency)
 

@@ -51,3 +51,10 @@ test "any text is read or refused" (text: Text) {
 
 // A NUL is refused, and a CR becomes a line feed. Other tests cover both.
 fn plain(text: Str) -> Text { text.replace("\u{0}", "").replace("\r", "") }
+
+test "cells that were copied with tabs are split there, however many commas they have" {
+  sheet = read("Last, First\tCity, State, Zip\nLee, Sam\tBoston, MA, 02134").sheet
+  expect sheet.rows == [["Lee, Sam", "Boston, MA, 02134"]]
+}
+
+expect read("\u{feff}\"a\",b\n1,2").sheet.headers == ["a", "b"]
