@@ -32,6 +32,13 @@ pub fn with_kinds(sheet: Sheet, chosen: [Kind?]) -> TypedSheet {
   claim result.kinds.size == sheet.headers.size and result.sheet.headers == sheet.headers
   claim result.sheet.rows.size == sheet.rows.size
 
+  // A text column is never respelled.
+  claim every at, row in sheet.rows {
+    every column, cell in row {
+      if result.kinds[column] == :text { result.sheet.rows[at][column] == cell }
+    }
+  }
+
   // A code with a leading zero makes its column text, and comes through unchanged.
   claim every at, row in sheet.rows {
     every column, cell in row {
@@ -59,15 +66,4 @@ pub fn changes(pasted: Sheet, fixes: [Fix]) -> List<Change> {
     .map(((row, column), after) => Change { row, column, before: pasted.rows[row][column], after })
     .filter(change => change.before != change.after)
     .sorted_by(change => (change.row, change.column))
-}
-
-// The cells of one column that its kind spells differently.
-pub fn respellings(written: Sheet, typed: Sheet, column: Size) -> List<Change> {
-  var found = List<Change>()
-  for row, cells in written.rows {
-    (before, after) = (cells[column], typed.rows[row][column])
-    if before != after { found.push(Change { row, column, before, after }) }
-  }
-
-  found
 }

@@ -18,8 +18,6 @@ test "a code that's typed into a column of numbers turns it to text" {
   typed = with_kinds(fixed, chosen)
   expect typed.kinds == [:text, :text, :decimal]
   expect typed.sheet.rows == [["Ada", "02134", "5.0"], ["Bob", "10001", "7.5"]]
-  expect respellings(fixed, typed.sheet, 2)
-    == [Change { row: 0, column: 2, before: "$5", after: "5.0" }]
 }
 
 test "a fix that puts back what was pasted isn't a change" {

@@ -28,6 +28,7 @@ pub type Database {
   claim every at, group in @plan.groups {
     every row in @source { finds(@lookups[at], group, row) }
   }
+  claim every at, group in @plan.groups { invents_nothing(@lookups[at], group, @source) }
 
 // Looking up a row's key gives the row's members. A missing key finds nothing, and has none.
 pub spec fn finds(lookup: Lookup, group: Group, row: Row) -> Bool {
@@ -36,6 +37,15 @@ pub spec fn finds(lookup: Lookup, group: Group, row: Row) -> Bool {
     (every other, _ in lookup { other != key }) and every cell in members { cell == "" }
   } else {
     any other, found in lookup { other == key and found == members }
+  }
+}
+
+// Each of a table's rows has a whole key, and says just what some row of the sheet does.
+pub spec fn invents_nothing(lookup: Lookup, group: Group, rows: [Row]) -> Bool {
+  every key, members in lookup {
+    not has_gap(key) and any row in rows {
+      cells_in(row, group.key) == key and cells_in(row, group.members) == members
+    }
   }
 }
 
@@ -64,6 +74,7 @@ fn extract(sheet: Sheet, group: Group) -> Lookup {
   proved require is_within(group, sheet.headers.size)
   proved require every row in sheet.rows { not contradicts(row, group, sheet.rows) }
   claim every row in sheet.rows { finds(result, group, row) }
+  claim invents_nothing(result, group, sheet.rows)
 
   var lookup = first_members(sheet, group)
   lookup.retain((key, _) => not is_missing(key))
