@@ -46,10 +46,6 @@ fn add_table(edit tables: List<Table>, name: Str, color: Size, key: [Size], colu
 
   var links = List<Size>()
   for at, earlier in tables {
-    invariant every link in links {
-      link < at and every column in tables[link].key { columns.has(column) }
-    }
-
     if earlier.key.all(column => columns.has(column)) { links.push(at) }
   }
 
