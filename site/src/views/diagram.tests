@@ -14,6 +14,8 @@ test "the diagram has each table, its size, its key and its links" {
   expect tab.texts(css(".diagram .count")) == ["8 rows", "3 rows", "6 rows", "12 rows", "42 rows"]
   expect tab.texts(css(".diagram .is-key"))
     == ["student", "teacher_email", "class_code", "class_code", "rate", "id"]
+  expect tab.texts(css(".diagram .kind")).last_items(6)
+    == ["integer", "date", "text", "text", "text", "boolean"]
   expect tab.attribute(css(".diagram svg[role=img]"), "aria-label")
     == [
       "classes links to teachers",

@@ -36,6 +36,15 @@ test "the split waits until every exception is settled" {
   expect questions(tab) == ["05401 has 2 versions of city"] and tab.is_disabled("Apply the split")
 }
 
+test "the rows in question follow the card that she picks, with the odd one first" {
+  tab = at_exceptions("Tea shop orders")
+  tab.click(css(".exceptions li:last-child h2"))
+  expect tab.texts(css(".in-question td.row-number")) == ["15", "1", "8", "23", "28", "34"]
+
+  // Row 34 is in another exception too, and is marked for that here as well.
+  expect tab.texts(css(".in-question .disputed")) == ["1.10", "Burlingon"]
+}
+
 test "the rarer version can win, and a double click settles only one exception" {
   tab = at_exceptions("Tea shop orders")
   tab.double_click("Keep 80 Brighton Ave")

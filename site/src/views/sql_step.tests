@@ -43,6 +43,7 @@ test "there's no SQL while a row contradicts the split, however she gets there" 
 test "each table's rows are shown, and so is their join" {
   tab = finished()
   expect tab.texts(css(".order code")) == ["customers", "records"]
+  expect tab.texts(css(".order small")) == ["after customers"]
   expect tab.texts(css(".order .number")) == ["2 rows", "7 rows"]
 
   tab.click(role(:tab, "customers"))
