@@ -1,4 +1,4 @@
-ul { margin: 0; padding: 0; list-style: none }
+ul { margin: 0; padding: 0; overflow: hidden; list-style: none }
 li { display: grid; grid-template-columns: minmax(0, 1fr) 11rem; gap: 0.3rem 0.5rem; padding: 0.65rem 0.85rem }
 li + li { border-top: 1px solid var(--border) }
 input.identifier, select { width: 100%; min-width: 0 }

@@ -8,6 +8,7 @@ import ../state
 import ./cells { tint }
 import ./diagram { Diagram }
 import ./outputs { Outputs }
+import ./sheet_grid { SheetGrid }
 import ./workbench { NextButton, Workbench }
 
 live dialect = storage.slot("dialect", Dialect.postgres, shows_notice: false)
@@ -23,7 +24,10 @@ view Blocked() {
     <p class="alert danger" role="alert">
       "There's no SQL until you've settled {state.unsettled.size.with_noun("exception", "exceptions")}, in {rows.with_noun("row", "rows")}."
     </p>
-    view preview() { <Diagram/> }
+    view preview() {
+      <Diagram/>
+      <SheetGrid/>
+    }
     view next() {
       <NextButton step={:exceptions} label="Go to the exceptions"/>
     }

@@ -26,10 +26,10 @@ pub view ValuesDialog(
     <form class="stack" on.submit={save()}>
       <h2>{title}</h2>
       if not detail.is_empty() { <p class="muted">{detail}</p> }
-      <div class="columns" style.--column-width="12rem">
+      <div class="columns" style.--column-width="10rem" style.--gap="0.75rem">
         for at, label in labels key at {
           <label>
-            <code>{label}</code>
+            <span class="identifier">{label}</span>
             // An input would drop a cell's line breaks.
             if initial[at].has('\n') {
               <textarea value={edit @values[at]}></textarea>
