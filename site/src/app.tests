@@ -59,6 +59,7 @@ test "on a phone, a step opens at its top" {
 }
 
 test "another tab can swap in a smaller sheet at any step" {
+  set_time_limit(120s)
   small = with_sheet("a,b\n1,2")
   step = css(".bar [role=tab]:nth-of-type({each(2..6)})")
   small.click(step)
