@@ -118,8 +118,8 @@ fn main() {
     case = drawn.draw(seed)
     (design, script) = case.written(:sqlite)
     if fault(case, design, script) is some(what) {
-      Console.print("{case.text}\n{script}")
-      panic("with seed {seed}, {what}")
+      Console.print("{case.text}\n{script}\nWith seed {seed}, {what}.")
+      panic("a script didn't load as it should")
     }
 
     tables = case.expected(design)
