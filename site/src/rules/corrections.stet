@@ -3,21 +3,60 @@
 import json { Json }
 import unicode
 import ./kinds { Kind, is_code, type_column }
-import ./sheet { Sheet }
+import ./sheet { Row, Sheet }
 
 // A new value for one cell. A later fix to the same cell replaces an earlier one.
 pub data Fix is Json { row: Size, column: Size, value: Text }
 
+// What a cell says after these fixes: the last that was made to it, or else what was pasted.
+pub spec fn after_fixes(pasted: Str, row: Int, column: Int, fixes: [Fix]) -> Str {
+  claim if every fix in fixes { fix.row != row or fix.column != column } { result == pasted }
+
+  last = fixes.last() else return pasted
+  if last.row == row and last.column == column { return last.value }
+  after_fixes(pasted, row, column, fixes[..fixes.size - 1])
+}
+
 pub fn with_fixes(sheet: Sheet, fixes: [Fix], trims: Bool) -> Sheet {
-  var rows = copy sheet.rows
-  for fix in fixes { rows[fix.row][fix.column] = fix.value }
-  if trims {
-    for edit row in rows {
-      for edit cell in row { cell = Text(unicode.trim(cell)) }
+  claim result.headers == sheet.headers and result.rows.size == sheet.rows.size
+  claim every at, row in sheet.rows {
+    every column, cell in row {
+      fixed = after_fixes(cell, at, column, fixes)
+      result.rows[at][column] == if trims { unicode.trim(fixed) } else { fixed }
     }
   }
 
+  // A cell that she didn't fix loses at most the spaces round it.
+  claim every at, row in sheet.rows {
+    every column, cell in row {
+      if every fix in fixes { fix.row != at or fix.column != column } {
+        result.rows[at][column] == if trims { unicode.trim(cell) } else { cell }
+      }
+    }
+  }
+
+  var rows = copy sheet.rows
+  for done, fix in fixes {
+    invariant rows.size == sheet.rows.size
+    invariant every at, row in sheet.rows {
+      rows[at].size == row.size and every column, cell in row {
+        rows[at][column] == after_fixes(cell, at, column, fixes[..done])
+      }
+    }
+
+    prove fixes[..done + 1][..done] == fixes[..done]
+    rows[fix.row][fix.column] = fix.value
+  }
+
+  if trims { rows = rows.map(row => trimmed(row)) }
   Sheet.of(copy sheet.headers, rows) else panic("no row changed its length")
+}
+
+fn trimmed(row: [Text]) -> Row {
+  claim result.size == row.size
+  claim every column, cell in row { result[column] == unicode.trim(cell) }
+
+  row.map(cell => Text(unicode.trim(cell)))
 }
 
 // How many cells begin or end with a space.

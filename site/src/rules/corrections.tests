@@ -1,4 +1,4 @@
-import ./helpers { sheet_of }
+import ./helpers { Value, sheet_of }
 
 const pasted = "Name,Zip,Price\n Ada ,94107,$5\nBob,10001,7.5"
 
@@ -28,4 +28,22 @@ test "a fix that puts back what was pasted isn't a change" {
   ]
   expect changes(sheet_of(pasted), fixes)
     == [Change { row: 0, column: 2, before: "$5", after: "$6" }]
+}
+
+type Place = Size where it < 2
+
+test "the changes that she's shown are just the cells that differ" (
+  drawn: List<(Place, Place, Value)>,
+) {
+  sheet = sheet_of("x,y\na,b\nb,blank")
+  fixes = drawn.map(((row, column, value)) => Fix { row, column, value: value.name })
+  var differing = List<Change>()
+  for row, cells in with_fixes(sheet, fixes, false).rows {
+    for column, after in cells {
+      before = sheet.rows[row][column]
+      if after != before { differing.push(Change { row, column, before, after }) }
+    }
+  }
+
+  expect changes(sheet, fixes) == differing
 }
