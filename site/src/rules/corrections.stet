@@ -2,7 +2,8 @@
 // its kind is. That's the sheet that is split, and that a join gives back.
 import json { Json }
 import unicode
-import ./kinds { Kind, is_code, type_column }
+import ./amounts { has_leading_zero }
+import ./kinds { Kind, is_code, is_same_value, is_spelled, may_lose_zeros, type_column }
 import ./sheet { Row, Sheet }
 
 // A new value for one cell. A later fix to the same cell replaces an earlier one.
@@ -64,7 +65,12 @@ pub fn count_untrimmed(sheet: Sheet) -> Int {
   sheet.rows.sum(row => row.count(cell => unicode.trim(cell).size != cell.size))
 }
 
-pub data TypedSheet { sheet: Sheet, kinds: List<Kind> }
+// Only `with_kinds` makes one, so the SQL can rely on how its cells are spelled.
+pub type TypedSheet { pub readonly sheet: Sheet, pub readonly kinds: List<Kind> }
+  claim @kinds.size == @sheet.headers.size
+  claim every row in @sheet.rows {
+    every column, cell in row { is_spelled(cell, @kinds[column]) }
+  }
 
 // `chosen` has a kind for each column, or none to have it inferred.
 pub fn with_kinds(sheet: Sheet, chosen: [Kind?]) -> TypedSheet {
@@ -82,6 +88,23 @@ pub fn with_kinds(sheet: Sheet, chosen: [Kind?]) -> TypedSheet {
   claim every at, row in sheet.rows {
     every column, cell in row {
       if is_code(cell) {
+        result.kinds[column] == :text and result.sheet.rows[at][column] == cell
+      }
+    }
+  }
+
+  // Every cell keeps its value, and only an empty one is empty.
+  claim every at, row in sheet.rows {
+    every column, cell in row {
+      is_same_value(cell, result.kinds[column], result.sheet.rows[at][column])
+    }
+  }
+
+  // Any other cell with a leading zero, such as -007 or 01.10, comes through unchanged as text
+  // too, unless it's a date such as 01/02/2026.
+  claim every at, row in sheet.rows {
+    every column, cell in row {
+      if has_leading_zero(cell) and not may_lose_zeros(result.kinds[column]) {
         result.kinds[column] == :text and result.sheet.rows[at][column] == cell
       }
     }

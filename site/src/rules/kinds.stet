@@ -1,6 +1,7 @@
 // Works out what kind of value a column holds, and respells its cells as a database gives them
 // back.
 import json { Json }
+import ./amounts { has_leading_zero }
 import ./dates
 import ./numbers
 
@@ -25,6 +26,52 @@ pub fn is_code(cell: Str) -> Bool {
   cell.size > 1 and cell[0] == '0' and cell.bytes.all(c => c.is_digit())
 }
 
+// The cell is empty, or it's in the one form that a database takes for this kind.
+pub spec fn is_spelled(cell: Str, kind: Kind) -> Bool {
+  cell == "" or match kind {
+    :integer => amounts.is_plain_integer(cell)
+    :decimal | :decimal_comma => amounts.is_plain_decimal(cell)
+    :boolean => cell == "true" or cell == "false"
+    :date | :date_day_first | :date_month_first => dates.is_plain_date(cell)
+    :timestamp => dates.is_plain_timestamp(cell)
+    :text => true
+  }
+}
+
+// `plain` says what `written` does, when that's read as this kind.
+pub spec fn is_same_value(written: Str, kind: Kind, plain: Str) -> Bool {
+  if written == "" or plain == "" { return plain == written }
+  match kind {
+    :integer | :decimal => amounts.is_same_amount(written, '.', plain)
+    :decimal_comma => amounts.is_same_amount(written, ',', plain)
+    :boolean => is_same_answer(written.lower_ascii(), plain)
+    :date_day_first => plain == written or dates.is_same_day(written, true, plain)
+    :date_month_first => plain == written or dates.is_same_day(written, false, plain)
+    :timestamp => dates.is_same_moment(written, plain)
+    :date | :text => plain == written
+  }
+}
+
+spec fn is_same_answer(word: [u8], plain: Str) -> Bool {
+  if plain == "true" {
+    word == "true" or word == "yes" or word == "y"
+  } else {
+    word == "false" or word == "no" or word == "n"
+  }
+}
+
+// The only cells that may lose a leading zero are dates such as 01/02/2026.
+pub spec fn may_lose_zeros(kind: Kind) -> Bool {
+  kind == :date_day_first or kind == :date_month_first
+}
+
+// All that respelling a cell has to keep to.
+pub spec fn is_faithful(written: Str, kind: Kind, plain: Str) -> Bool {
+  is_spelled(plain, kind)
+    and is_same_value(written, kind, plain)
+    and if has_leading_zero(written) { kind == :text or may_lose_zeros(kind) }
+}
+
 // A column's cells as values of one kind.
 pub data Typed { kind: Kind, cells: List<Text> }
 
@@ -32,6 +79,7 @@ pub data Typed { kind: Kind, cells: List<Text> }
 pub fn type_column(cells: [Text], chosen: Kind?) -> Typed {
   claim result.cells.size == cells.size
   claim if result.kind == :text { result.cells == cells }
+  claim every at, cell in cells { is_faithful(cell, result.kind, result.cells[at]) }
 
   // Codes with leading zeros are kept as text, whatever was chosen.
   claim if any cell in cells { is_code(cell) } { result.kind == :text }
@@ -70,30 +118,57 @@ fn has_both_answers(cells: [Text]) -> Bool {
 fn respell(cells: [Text], kind: Kind) -> List<Text>? {
   claim if result is some(respelled) { respelled.size == cells.size }
   claim if kind == :text { result is some(same) and same == cells }
+  claim if result is some(respelled) {
+    every at, cell in cells { is_faithful(cell, kind, respelled[at]) }
+  }
 
   match kind {
     :integer => numbers.respell(cells, '.', are_whole: true)
     :decimal => numbers.respell(cells, '.', are_whole: false)
     :decimal_comma => numbers.respell(cells, ',', are_whole: false)
-    :boolean => respell_each(cells, cell => read_boolean(cell))
-    :date => respell_each(cells, cell => dates.read_iso(cell))
-    :date_day_first => respell_each(cells, cell => dates.read_local(cell, is_day_first: true))
-    :date_month_first => respell_each(cells, cell => dates.read_local(cell, is_day_first: false))
-    :timestamp => respell_each(cells, cell => dates.read_timestamp(cell))
     :text => cells.list()
+    else => respell_each(cells, kind)
   }
 }
 
-fn respell_each(cells: [Text], read: fn(Str) -> Text?) -> List<Text>? {
+fn respell_each(cells: [Text], kind: Kind) -> List<Text>? {
+  proved require kind is not :integer | :decimal | :decimal_comma | :text
+  claim if result is some(respelled) {
+    respelled.size == cells.size
+      and every at, cell in cells { is_faithful(cell, kind, respelled[at]) }
+  }
+
   var respelled = List<Text>()
   for cell in cells {
-    respelled.push(if cell.is_empty() { "" } else { try read(cell) })
+    respelled.push(if cell.is_empty() { "" } else { try respell_cell(cell, kind) })
   }
 
   respelled
 }
 
+fn respell_cell(cell: Str, kind: Kind) -> Text? {
+  proved require kind is not :integer | :decimal | :decimal_comma | :text
+  claim if result is some(plain) { is_faithful(cell, kind, plain) }
+
+  prove if cell.size >= 10 and dates.is_plain_date(cell.bytes[..10]) {
+    not has_leading_zero(cell)
+  } by {
+    dates.year_comes_first(cell)
+  }
+
+  match kind {
+    :boolean => read_boolean(cell)
+    :date => dates.read_iso(cell)
+    :date_day_first => dates.read_local(cell, is_day_first: true)
+    :date_month_first => dates.read_local(cell, is_day_first: false)
+    :timestamp => dates.read_timestamp(cell)
+    :integer | :decimal | :decimal_comma | :text => panic("those are respelled as a whole column")
+  }
+}
+
 fn read_boolean(cell: Str) -> Text? {
+  claim if result is some(plain) { is_faithful(cell, :boolean, plain) }
+
   match cell.lower_ascii() {
     "true" | "yes" | "y" => "true"
     "false" | "no" | "n" => "false"
