@@ -76,6 +76,7 @@ pub spec fn is_faithful(written: Str, kind: Kind, plain: Str) -> Bool {
 pub data Typed { kind: Kind, cells: List<Text> }
 
 // Reads a column as the chosen kind if every cell fits that, and otherwise as the likeliest one.
+// It stays text if that one would read the other cells against her choice.
 pub fn type_column(cells: [Text], chosen: Kind?) -> Typed {
   claim result.cells.size == cells.size
   claim if result.kind == :text { result.cells == cells }
@@ -84,9 +85,30 @@ pub fn type_column(cells: [Text], chosen: Kind?) -> Typed {
   // Codes with leading zeros are kept as text, whatever was chosen.
   claim if any cell in cells { is_code(cell) } { result.kind == :text }
 
+  // Her choice of a decimal mark, or of an order for dates, is never swapped for the other.
+  claim match chosen {
+    some(:integer | :decimal) => result.kind != :decimal_comma
+    some(:decimal_comma) => result.kind != :integer and result.kind != :decimal
+    some(:date_day_first) => result.kind != :date_month_first
+    some(:date_month_first) => result.kind != :date_day_first
+    else => true
+  }
+
   if cells.any(cell => is_code(cell)) { return Typed { kind: :text, cells } }
   if chosen is some(kind) and read_as(cells, kind) is some(typed) { return typed }
-  read_as(cells, infer(cells)) else Typed { kind: :text, cells }
+
+  likeliest = infer(cells)
+  if chosen is some(kind) and are_at_odds(kind, likeliest) { return Typed { kind: :text, cells } }
+  read_as(cells, likeliest) else Typed { kind: :text, cells }
+}
+
+// Whether some cell, such as 1,200 or 3/4/2026, means one thing as each.
+table are_at_odds(one: Kind, other: Kind) -> Bool {
+  :integer or :decimal | :decimal_comma       => true
+  :decimal_comma       | :integer or :decimal => true
+  :date_day_first      | :date_month_first    => true
+  :date_month_first    | :date_day_first      => true
+  _                    | _                    => false
 }
 
 fn read_as(cells: [Text], kind: Kind) -> Typed? { Typed { kind, cells: try respell(cells, kind) } }

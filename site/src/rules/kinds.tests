@@ -71,3 +71,22 @@ test "a part number isn't taken for a date" {
   cells: List<Text> = [each("01-15-0042", "01-15-7310", "0042-01-15")]
   expect typed(cells) == (:text, cells)
 }
+
+test "once she's chosen how a column reads, one odd cell can't change what the others mean" {
+  samples: List<Text> = [
+    "1,200", "1.200", "2,5", "2.5", "7", "03/04/2026", "13/01/2026", "1/13/2026", "2026-05-06", "y",
+  ]
+  for chosen in Kind.all {
+    for cell in samples.filter(sample => fits([copy sample], chosen)) {
+      meant = typed([cell], chosen: chosen).1[0]
+      for odd in samples {
+        (kind, cells) = typed([cell, odd], chosen: chosen)
+        if kind == :text { continue }
+        expect cells[0].without_trailing_zeros() == meant.without_trailing_zeros()
+      }
+    }
+  }
+}
+
+expect typed(["1,200", "2.5"], chosen: :decimal_comma) == (:text, ["1,200", "2.5"])
+expect typed(["3/4/2026", "1/13/2026"], chosen: :date_day_first).0 == :text

@@ -67,3 +67,13 @@ test "another sheet only replaces her work if she agrees" {
   tab.click("Replace")
   expect tab.value("Type of Qty") == "integer" and tab.is_disabled("Undo")
 }
+
+test "an edit to one row doesn't turn round the dates that she said are day first" {
+  tab = with_sheet("Item\tDay\ntea\t3/4/2026\njam\t5/6/2026")
+  tab.click("Day first")
+  tab.click("Edit row 2")
+  tab.type("day", "1/13/2026")
+  tab.click("Save")
+  expect tab.is_visible("day is now read as text.")
+  expect shown_cells(tab) == ["tea", "3/4/2026", "jam", "1/13/2026"]
+}
