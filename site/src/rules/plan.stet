@@ -16,6 +16,10 @@ pub type Plan { pub readonly width: Size, pub readonly groups: List<Group> }
   claim every later in 0..@groups.size {
     every earlier in 0..later { leaves_alone(@groups[earlier], @groups[later]) }
   }
+  claim every group in @groups { has_no_repeats(group.key) and has_no_repeats(group.members) }
+  // A key's columns end up side by side in one table, which can then link to its group.
+  // allow(slow-guard): A sheet has few columns, so a plan has few groups.
+  claim every group in @groups { stays_together(group.key, @groups) }
 
 pub Plan is Json
 
@@ -29,6 +33,22 @@ pub fn leaves_alone(earlier: Group, later: Group) -> Bool {
   earlier.members.all(column => not later.key.has(column) and not later.members.has(column))
 }
 
+pub fn has_no_repeats(columns: [Size]) -> Bool {
+  claim result == columns.all_distinct(column => column)
+
+  for at, column in columns {
+    if columns[..at].has(column) { return false }
+  }
+
+  true
+}
+
+// Either no group takes any of these columns, or one that takes some has them all.
+pub fn stays_together(key: [Size], groups: [Group]) -> Bool {
+  host = holder(groups, key) else return true
+  has_all(groups[host], key)
+}
+
 pub fn Plan.new(width: Size) -> Plan { Plan { width, groups: [] } }
 
 // Every change ends here, so the code that makes one needs no proof of its own.
@@ -37,11 +57,10 @@ fn Plan.of(width: Size, take groups: List<Group>) -> Plan? {
     if not is_within(group, width) { return none }
     if not groups[..later].all(earlier => leaves_alone(earlier, group)) { return none }
     if groups[..later].any(earlier => earlier.key == group.key) { return none }
+    if not has_no_repeats(group.key) or not has_no_repeats(group.members) { return none }
 
     // A foreign key can't be spread over two tables.
-    if holder(groups, group.key) is some(host) and not has_all(groups[host], group.key) {
-      return none
-    }
+    if not stays_together(group.key, groups) { return none }
   }
 
   Plan { width, groups }
@@ -61,9 +80,25 @@ pub fn Plan.host(self, key: [Size]) -> Size? { holder(@groups, key) }
 
 pub fn Plan.find(self, key: [Size]) -> Size? { @groups.find_where(group => group.key == key) }
 
-// The columns that no group takes.
+// The columns that no group takes, from left to right.
+pub spec fn staying(plan: Plan) -> [Int] {
+  claim every column in 0..plan.width { result.has(column) == stays(plan, column) }
+
+  prove every column in 0..plan.width { range_list(0, plan.width)[column] == column }
+
+  range_list(0, plan.width).filter(column => stays(plan, column))
+}
+
+pub spec fn stays(plan: Plan, column: Int) -> Bool {
+  every group in plan.groups {
+    every member in group.members { member != column }
+  }
+}
+
 pub fn Plan.main_columns(self) -> List<Size> {
+  claim result == staying(self)
   claim every column in result { column < @width }
+  claim result.all_distinct(column => column)
   claim every column in 0..@width {
     result.has(column) == every group in @groups { not group.members.has(column) }
   }

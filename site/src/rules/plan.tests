@@ -1,3 +1,6 @@
+import json
+import ./helpers { Wish, generated_plan }
+
 // The columns are order, customer, name, zip, city and quantity.
 const wanted: List<Group> = [
   Group { name: "orders", key: [0], members: [1, 2, 3, 4] },
@@ -49,4 +52,19 @@ test "the columns of a key stay together" {
   plan = Plan(4).with_group("prices", [1, 0], [2]) else panic("the group was refused")
   expect plan.with_group("halves", [3], [0]) is none
   expect plan.with_group("both", [3], [0, 1]) is not none
+}
+
+expect Plan(3).with_group("twice", [0, 0], [1]) is none
+
+test "a saved plan is read back" (wishes: List<Wish>) {
+  plan = generated_plan(wishes)
+  expect json.try_decode<Plan>(json.encode(plan)) == plan
+}
+
+test "a saved plan is refused if no table could link to one of its groups" {
+  prices = `{"name":"prices","key":[0,1],"members":[2]}`
+  for (taken, is_read) in [("[0,1]", true), ("[0]", false)] {
+    saved = "\{\"width\":4,\"groups\":[{prices},\{\"name\":\"a\",\"key\":[3],\"members\":{taken}}]}"
+    expect (json.try_decode<Plan>(saved) is not none) == is_read
+  }
 }
