@@ -4,12 +4,12 @@
 import csv
 import random { Rng }
 import ../site/src/rules/corrections { Fix }
+import ../site/src/rules/dump { Dump }
 import ../site/src/rules/kinds { Kind }
 import ../site/src/rules/plan { Plan }
 import ../site/src/rules/reading
 import ../site/src/rules/schema { Schema }
 import ../site/src/rules/sheet { Row }
-import ../site/src/rules/split
 import ../site/src/rules/sql { Dialect }
 
 const awkward_names: List<Text> = [
@@ -187,9 +187,11 @@ pub fn Case.written(self, dialect: Dialect) -> (Schema, Text) {
   pasted = (reading.read(@text) catch problem { panic("{problem.message()}") }).sheet
   fixed = corrections.with_fixes(pasted, @fixes, false)
   typed = corrections.with_kinds(fixed, @kinds.map(kind => some(kind)))
-  design = Schema.of(@plan, @main_name, pasted.headers, typed.kinds)
-  database = split.split(typed.sheet, @plan) catch _ { panic("no row contradicts the plan") }
-  (design, sql.script(design, database, dialect))
+  finished = Dump.of(typed, @plan, @main_name, pasted.headers) catch _ {
+    panic("no row contradicts the plan")
+  }
+
+  (finished.schema, sql.script(finished, dialect))
 }
 
 pub data ForeignKey { columns: List<Text>, target: Text, target_columns: List<Text> }

@@ -5,13 +5,12 @@ import exec
 import random
 import ../site/src/rules/corrections
 import ../site/src/rules/discovery
+import ../site/src/rules/dump { Dump }
 import ../site/src/rules/exceptions
 import ../site/src/rules/kinds { Kind }
 import ../site/src/rules/plan { Plan }
 import ../site/src/rules/reading
-import ../site/src/rules/schema { Schema }
 import ../site/src/rules/sheet { Sheet }
-import ../site/src/rules/split
 import ../site/src/rules/sql
 import ../site/src/samples/samples { Sample }
 
@@ -83,10 +82,13 @@ fn check(text: Str, table_count: Int, own_plan: Plan? = none) {
   typed = corrections.with_kinds(pasted, List.filled(pasted.width(), none))
   plan = own_plan else accept_suggestions(typed.sheet, typed.kinds)
   corrected = settle(typed.sheet, plan)
-  design = Schema.of(plan, "main", corrected.headers, typed.kinds)
+  retyped = corrections.with_kinds(corrected, typed.kinds.map(kind => some(kind)))
+  if retyped.kinds != typed.kinds { panic("settling it changed a column's kind") }
+  finished = Dump.of(retyped, plan, "main", corrected.headers)
+  design = finished.schema
   if design.tables.size != table_count { panic("it made {design.tables.size} tables") }
 
-  input = sql.script(design, split.split(corrected, plan), :sqlite) + sql.join_query(design)
+  input = sql.script(finished, :sqlite) + sql.join_query(design)
   start = exec.Start { input_permit: exec.any_input() }
   joined = csv.rows(exec.output("sqlite3 -bail -csv", start, timeout: 60s, input: input.bytes), ',')
   if joined.size != corrected.rows.size { panic("the join has {joined.size} rows") }

@@ -2,15 +2,15 @@
 import storage
 import extra/undo
 import widgets/toasts
-import ./rules/corrections { Fix }
+import ./rules/corrections { Fix, TypedSheet }
 import ./rules/discovery
+import ./rules/dump { Dump }
 import ./rules/exceptions
 import ./rules/plan { Plan }
 import ./rules/project { Decisions, Project, Source, Step }
 import ./rules/reading { Reading }
 import ./rules/schema { Schema }
 import ./rules/sheet { Sheet }
-import ./rules/split { Database }
 
 var history = undo.History<Decisions>.new(max_steps: 200)
 
@@ -41,6 +41,8 @@ pub live plan = @decisions.plan
 pub live fixes = @decisions.fixes
 live trims = @decisions.trims
 live chosen_kinds = @decisions.kinds
+live main_name = @decisions.main_name
+live headers = @decisions.headers
 
 // `written` has the fixes, and `corrected` also has each column spelled as its kind is.
 pub live written = corrections.with_fixes(@pasted.sheet, @fixes, @trims)
@@ -49,22 +51,22 @@ pub live corrected = @typed.sheet
 pub live kinds = @typed.kinds
 pub live changes = corrections.changes(@pasted.sheet, @fixes)
 
-pub live design = Schema.of(@plan, @decisions.main_name, @decisions.headers, @kinds)
+pub live design = Schema.of(@plan, @main_name, @headers, @kinds)
 pub live column_names = @design.column_names
 
 pub live suggestions = discovery.suggest(@corrected, @column_names, @kinds)
 pub live unsettled = exceptions.find_all(@corrected, @plan)
 
 // It's none while any row contradicts the plan. All the SQL comes from this.
-pub live database = applied(@corrected, @plan)
+pub live finished = applied(@typed, @plan, @main_name, @headers)
 
-fn applied(sheet: Sheet, chosen: Plan) -> Database? {
-  split.split(sheet, chosen) catch _ { return none }
+fn applied(sheet: TypedSheet, chosen: Plan, name: Str, titles: [Text]) -> Dump? {
+  Dump.of(sheet, chosen, name, titles) catch _ { return none }
 }
 
-pub fn open(new_source: Source, sheet: Sheet, main_name: Str) {
+pub fn open(new_source: Source, sheet: Sheet, name: Str) {
   @history.clear()
-  @saved.set(Project { source: new_source, decisions: Decisions.first(sheet, main_name) })
+  @saved.set(Project { source: new_source, decisions: Decisions.first(sheet, name) })
 }
 
 pub fn forget() {

@@ -1,6 +1,6 @@
 // Splits a sheet into tables, and joins them again.
 import ./contradictions { contradicting_rows, contradicts, first_members, has_gap, is_missing }
-import ./plan { Group, Plan, is_within }
+import ./plan { Group, Plan, is_within, staying }
 import ./sheet { Row, Sheet, cells_in, pick }
 
 // A new table's rows, which give the members for each key. As a Map, it can't have a key twice.
@@ -18,6 +18,7 @@ pub type Database {
   pub readonly source: ProofOnly<List<Row>>,
 }
   claim @main.size == @source.size and @lookups.size == @plan.groups.size
+  claim @main_columns == staying(@plan)
   claim every column in @main_columns { column < @plan.width }
   claim every column in 0..@plan.width {
     @main_columns.has(column) == every group in @plan.groups { not group.members.has(column) }
@@ -79,12 +80,6 @@ fn extract(sheet: Sheet, group: Group) -> Lookup {
   var lookup = first_members(sheet, group)
   lookup.retain((key, _) => not is_missing(key))
   lookup
-}
-
-// A table's rows, with each key before its members. The main table comes after the groups'.
-pub fn Database.rows_of(self, table: Int) -> List<Row> {
-  lookup = @lookups.get(table) else return @main
-  lookup.map((key, members) => key + members)
 }
 
 // Left joins the main table to all the others.

@@ -1,9 +1,9 @@
 // Writes a database as SQL. Every name is quoted, so one such as "order" needs no special care.
 import json { Json }
+import ./dump { Dump }
 import ./kinds { Kind }
 import ./schema { Schema, Table }
 import ./sheet { Row }
-import ./split { Database }
 
 const rows_per_insert = 500
 
@@ -21,23 +21,25 @@ pub table Dialect | label: Str   | load_command: Str {
 pub Dialect is Json
 
 // The table definitions and then the rows, in one transaction.
-pub fn script(schema: Schema, database: Database, dialect: Dialect) -> Text {
-  contents = List.filled_by(schema.tables.size, at => database.rows_of(at))
-
+pub fn script(dump: Dump, dialect: Dialect) -> Text {
+  schema = dump.schema
   var parts: List<Text> = ["BEGIN;"]
   if dialect == :sqlite { parts.insert(0, "PRAGMA foreign_keys = ON;") }
-  for at, table in schema.tables { parts.push(create(schema, table, contents[at], dialect)) }
-  for at, table in schema.tables { parts.append(inserts(schema, table, contents[at])) }
+  for at, table in schema.tables {
+    parts.push(create(schema, table, dump.contents[at], dialect))
+  }
+
+  for at, table in schema.tables { parts.append(inserts(schema, table, dump.contents[at])) }
   parts.push("COMMIT;\n")
   parts.join("\n\n")
 }
 
 // The tables that Postgres may not load, because a key is too long.
-pub fn with_long_keys(schema: Schema, database: Database) -> List<Text> {
+pub fn with_long_keys(dump: Dump) -> List<Text> {
   var found = List<Text>()
-  for at, lookup in database.lookups {
+  for at, lookup in dump.database.lookups {
     if lookup.any((key, _) => key.sum(cell => cell.size) > max_key_bytes) {
-      found.push(schema.tables[at].name)
+      found.push(dump.schema.tables[at].name)
     }
   }
 

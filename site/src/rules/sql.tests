@@ -1,6 +1,5 @@
 import ./corrections { with_kinds }
 import ./helpers { plan_of, sheet_of }
-import ./split { split }
 
 const orders = """
   Customer,Zip,VIP,Price,Day,Count
@@ -12,9 +11,11 @@ const orders = """
 fn written(text: Str, dialect: Dialect) -> (Text, Text) {
   typed = with_kinds(sheet_of(text), List.filled(6, none))
   plan = plan_of(6, [([0], [1, 2])])
-  schema = Schema.of(plan, "Order", typed.sheet.headers, typed.kinds)
-  database = split(typed.sheet, plan) catch _ { panic("no row contradicts it") }
-  (script(schema, database, dialect), join_query(schema))
+  finished = Dump.of(typed, plan, "Order", typed.sheet.headers) catch _ {
+    panic("no row contradicts it")
+  }
+
+  (script(finished, dialect), join_query(finished.schema))
 }
 
 test "the script for Postgres" {

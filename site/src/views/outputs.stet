@@ -3,7 +3,7 @@ import extra/code_view
 import extra/data_table
 import widgets/tabs
 import ../rules/sheet { Row }
-import ../rules/split { Database }
+import ../rules/dump { Dump }
 import ../rules/sql
 import ../state
 import ./cells
@@ -13,10 +13,10 @@ const lines_shown = 1000
 
 type Output = script | rows(table: Int) | joined | join_query
 
-pub view Outputs(database: Database, script: Str) {
+pub view Outputs(dump: Dump, script: Str) {
   var chosen = Output.script
 
-  live tables = state.design.tables
+  live tables = dump.schema.tables
   live outputs = [Output.script]
     + List.filled_by(@tables.size, at => Output.rows(at))
     + [Output.joined, Output.join_query]
@@ -47,19 +47,19 @@ pub view Outputs(database: Database, script: Str) {
         :rows(at) => <Rows
           key={at}
           label={@tables[at].name}
-          id_name={if @tables[at].is_main() { state.design.id_name } else { "" }}
+          id_name={if @tables[at].is_main() { dump.schema.id_name } else { "" }}
           columns={@tables[at].columns}
-          rows={database.rows_of(at)}
+          rows={dump.contents[at]}
         />
         :joined => <Rows
           label="The joined tables"
           id_name="Row"
           columns={state.corrected.all_columns()}
-          rows={database.join()}
+          rows={dump.database.join()}
         />
         :join_query => <div class="code">
           <code_view.Code
-            text={sql.join_query(state.design)}
+            text={sql.join_query(dump.schema)}
             language="sql"
             title="Gives back the corrected sheet"
           />

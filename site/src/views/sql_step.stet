@@ -2,7 +2,7 @@
 import icons { Icon }
 import storage
 import widgets/toasts
-import ../rules/split { Database }
+import ../rules/dump { Dump }
 import ../rules/sql { Dialect }
 import ../state
 import ./cells { tint }
@@ -14,7 +14,7 @@ import ./workbench { NextButton, Workbench }
 live dialect = storage.slot("dialect", Dialect.postgres, shows_notice: false)
 
 pub view SqlStep() {
-  if state.database is some(database) { <Finished database={database}/> } else { <Blocked/> }
+  if state.finished is some(dump) { <Finished dump={dump}/> } else { <Blocked/> }
 }
 
 view Blocked() {
@@ -34,18 +34,18 @@ view Blocked() {
   </Workbench>
 }
 
-view Finished(database: Database) {
-  live script = sql.script(state.design, database, @dialect.value)
-  live long_keys = sql.with_long_keys(state.design, database)
+view Finished(dump: Dump) {
+  live script = sql.script(dump, @dialect.value)
+  live long_keys = sql.with_long_keys(dump)
 
   <Workbench
-    title="{state.design.tables.size.with_noun("table", "tables")}, ready to load"
+    title="{dump.schema.tables.size.with_noun("table", "tables")}, ready to load"
     lead="Each is created and filled before any table that refers to it."
   >
-    <LoadOrder database={database}/>
+    <LoadOrder dump={dump}/>
     <p class="alert success" role="status">
       <Icon name={icons.circle_check}/>
-      "Joined back, they give the corrected sheet exactly: {database.main.size.with_noun("row", "rows")}, in the same order."
+      "Joined back, they give the corrected sheet exactly: {dump.database.main.size.with_noun("row", "rows")}, in the same order."
     </p>
     <div class="stack load">
       <div class="segmented" role="group" aria-label="Database">
@@ -72,7 +72,7 @@ view Finished(database: Database) {
     </div>
     view preview() {
       <Diagram/>
-      <Outputs database={database} script={@script}/>
+      <Outputs dump={dump} script={@script}/>
     }
     view next() {
       <div class="row">
@@ -86,8 +86,8 @@ view Finished(database: Database) {
   </Workbench>
 }
 
-view LoadOrder(database: Database) {
-  tables = state.design.tables
+view LoadOrder(dump: Dump) {
+  tables = dump.schema.tables
 
   <ol class="card order">
     for at, table in tables key table.color {
@@ -100,9 +100,7 @@ view LoadOrder(database: Database) {
             </small>
           }
         </div>
-        <span class="number">
-          {(database.lookups.get(at)?.size else database.main.size).with_noun("row", "rows")}
-        </span>
+        <span class="number">{dump.contents[at].size.with_noun("row", "rows")}</span>
       </li>
     }
   </ol>

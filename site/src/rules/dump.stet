@@ -1,0 +1,108 @@
+// All that a script is written from: the schema, and the rows of each of its tables.
+import ./contradictions { contradicts, has_gap }
+import ./corrections { TypedSheet }
+import ./kinds { is_spelled }
+import ./plan { Group, Plan }
+import ./schema { Schema, Table }
+import ./sheet { Row, cells_in }
+import ./split { Contradicted, Database, Lookup, finds, invents_nothing }
+
+part proofs/dump
+
+// `contents` has the rows of each of the schema's tables, with a cell for each of its columns.
+pub type Dump {
+  pub readonly schema: Schema,
+  pub readonly database: Database,
+  pub readonly contents: List<List<Row>>,
+}
+  claim @schema.plan == @database.plan and @contents.size == @schema.tables.size
+  claim are_main_rows(
+    @contents[@contents.size - 1],
+    @schema.tables[@contents.size - 1],
+    @database.source,
+  )
+  claim every at in 0..@contents.size - 1 {
+    are_lookup_rows(@contents[at], @schema.tables[at], @database.source)
+  }
+  claim every at, table in @schema.tables { are_spelled(@contents[at], table, @schema) }
+
+// The main table has its columns of each of the sheet's rows, in order.
+pub spec fn are_main_rows(rows: [Row], table: Table, sheet: [Row]) -> Bool {
+  rows.size == sheet.size and every at, row in sheet { rows[at] == cells_in(row, table.columns) }
+}
+
+// Any other table has its columns of some of the sheet's rows, with no key twice and no gap in one.
+// Each of the sheet's rows finds its own values there.
+pub spec fn are_lookup_rows(rows: [Row], table: Table, sheet: [Row]) -> Bool {
+  (every found in rows {
+    not has_gap(key_of(found, table)) and any row in sheet { found == cells_in(row, table.columns) }
+  })
+    and rows.all_distinct(found => key_of(found, table))
+    and every row in sheet { is_left_joined(row, table, rows) }
+}
+
+pub spec fn are_spelled(rows: [Row], table: Table, schema: Schema) -> Bool {
+  every row in rows {
+    row.size == table.columns.size and every at, column in table.columns {
+      column < schema.kinds.size and is_spelled(row[at], schema.kinds[column])
+    }
+  }
+}
+
+// One of a table's own rows begins with its key.
+pub spec fn key_of(found: Row, table: Table) -> [Text] { found.first_items(table.key.size) }
+
+// A row as wide as the sheet has what a LEFT JOIN to this table gives it: the values that go with
+// its key if the table has that key, and otherwise none. A key with a gap, like a NULL, matches
+// nothing.
+pub spec fn is_left_joined(row: Row, table: Table, rows: [Row]) -> Bool {
+  key = cells_in(row, table.key)
+  if not has_gap(key) and any found in rows { key_of(found, table) == key } {
+    any found in rows { found == cells_in(row, table.columns) }
+  } else {
+    every column in table.columns { table.key.has(column) or cells_in(row, [column])[0] == "" }
+  }
+}
+
+pub fn Dump.of(typed: TypedSheet, plan: Plan, main_name: Str, headers: [Text]) -> Dump
+    fails Contradicted {
+  require plan.width == typed.sheet.headers.size and headers.size == plan.width
+
+  // There's nothing to write a script from while any row contradicts the plan.
+  claim succeeds == every group in plan.groups {
+    every row in typed.sheet.rows { not contradicts(row, group, typed.sheet.rows) }
+  }
+
+  claim if succeeds {
+    result.database.source == typed.sheet.rows
+      and result.schema.plan == plan
+      and result.schema.kinds == typed.kinds
+  }
+
+  database = split.split(typed.sheet, plan)
+  schema = Schema.of(plan, main_name, headers, typed.kinds)
+  var contents = List<List<Row>>()
+  for done, lookup in database.lookups {
+    invariant contents.size == done
+    invariant every at, rows in contents {
+      are_lookup_rows(rows, schema.tables[at], typed.sheet.rows)
+        and are_spelled(rows, schema.tables[at], schema)
+    }
+
+    rows = rows_of(lookup)
+    proof lookup_is_table(lookup, rows, plan.groups[done], schema.tables[done], typed.sheet.rows)
+    proof spelling_is_kept(rows, schema.tables[done], schema, typed)
+    contents.push(rows)
+  }
+
+  proof spelling_is_kept(database.main, schema.tables[contents.size], schema, typed)
+  contents.push(database.main)
+  Dump { schema, database, contents }
+}
+
+// A table's rows, with each key before its members.
+fn rows_of(lookup: Lookup) -> List<Row> {
+  claim lists(result, lookup)
+
+  lookup.map((key, members) => key + members)
+}
