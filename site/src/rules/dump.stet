@@ -32,13 +32,17 @@ pub spec fn are_main_rows(rows: [Row], table: Table, sheet: [Row]) -> Bool {
 }
 
 // Any other table has its columns of some of the sheet's rows, with no key twice and no gap in one.
-// Each of the sheet's rows finds its own values there.
+// Each of the sheet's whole keys is there, and each of its rows finds its own values.
 pub spec fn are_lookup_rows(rows: [Row], table: Table, sheet: [Row]) -> Bool {
   (every found in rows {
     not has_gap(key_of(found, table)) and any row in sheet { found == cells_in(row, table.columns) }
   })
     and rows.all_distinct(found => key_of(found, table))
-    and every row in sheet { is_left_joined(row, table, rows) }
+    and every row in sheet {
+      is_left_joined(row, table, rows)
+        and (has_gap(cells_in(row, table.key))
+          or any found in rows { key_of(found, table) == cells_in(row, table.key) })
+    }
 }
 
 pub spec fn are_spelled(rows: [Row], table: Table, schema: Schema) -> Bool {
@@ -105,4 +109,46 @@ fn rows_of(lookup: Lookup) -> List<Row> {
   claim lists(result, lookup)
 
   lookup.map((key, members) => key + members)
+}
+
+// A row as wide as the sheet is one that a database would give, if it left joined every table to
+// the main table's row at this position. This only looks at what the script is written from.
+pub spec fn is_joined(row: Row, at: Int, tables: [Table], contents: [List<Row>]) -> Bool {
+  require contents.size == tables.size > 0 and 0 <= at < contents[tables.size - 1].size
+
+  main = tables.size - 1
+  cells_in(row, tables[main].columns) == contents[main][at]
+    and every other in 0..main { is_left_joined(row, tables[other], contents[other]) }
+}
+
+// Joining the script's tables gives each of the corrected sheet's rows, and no other.
+pub proof fn joins_back(dump: Dump, at: Int, row: Row) {
+  require 0 <= at < dump.database.source.size and row.size == dump.schema.plan.width
+  claim is_joined(row, at, dump.schema.tables, dump.contents) == (row == dump.database.source[at])
+
+  if is_joined(row, at, dump.schema.tables, dump.contents) { agrees_from(dump, at, row, 0) }
+}
+
+// No foreign key is broken: if a row has the whole key of a table that it links to, that table has
+// a row with that key.
+pub proof fn links_hold(dump: Dump, at: Int, link: Size, found: Row, key: Row) {
+  require 0 <= at < dump.contents.size and dump.contents[at].has(found)
+
+  spec table = dump.schema.tables[at]
+
+  require table.links.has(link)
+
+  spec target = dump.schema.tables[link]
+
+  require key.size == target.key.size and not has_gap(key)
+  require every part, column in target.key {
+    any place, other in table.columns { other == column and found[place] == key[part] }
+  }
+
+  claim any linked in dump.contents[link] { key_of(linked, target) == key }
+
+  prove any row in dump.database.source { found == cells_in(row, table.columns) }
+  prove every row in dump.database.source {
+    if found == cells_in(row, table.columns) { cells_in(row, target.key) == key }
+  }
 }

@@ -34,3 +34,61 @@ proof fn spelling_is_kept(rows: [Row], table: Table, schema: Schema, typed: Type
 
   claim are_spelled(rows, table, schema)
 }
+
+// A joined row agrees with the sheet's in every column that's still there when this group leaves.
+// The last group's key is in the main table, and each earlier one's has been joined by then.
+proof fn agrees_from(dump: Dump, at: Int, row: Row, first: Int) {
+  spec plan = dump.schema.plan
+
+  require 0 <= at < dump.database.source.size and row.size == plan.width
+  require is_joined(row, at, dump.schema.tables, dump.contents)
+  require 0 <= first <= plan.groups.size
+  decreases plan.groups.size - first
+
+  claim every column in 0..plan.width {
+    if every earlier in 0..first { not plan.groups[earlier].members.has(column) } {
+      row[column] == dump.database.source[at][column]
+    }
+  }
+
+  original = dump.database.source[at]
+  table = dump.schema.tables[first]
+  if first == plan.groups.size {
+    same_cells(row, original, table.columns)
+  } else {
+    agrees_from(dump, at, row, first + 1)
+    prove table.key == plan.groups[first].key
+    prove every column in table.key {
+      column < plan.width and not plan.groups[first].members.has(column)
+    }
+
+    prove every column in table.key {
+      every earlier in 0..first + 1 { not plan.groups[earlier].members.has(column) }
+    }
+
+    prove every column in table.key { row[column] == original[column] }
+    prove cells_in(row, table.key) == cells_in(original, table.key)
+    key_decides(row, original, plan.groups[first], table, dump.contents[first])
+    same_cells(row, original, table.columns)
+  }
+}
+
+proof fn same_cells(one: Row, other: Row, columns: [Size]) {
+  require one.size == other.size and cells_in(one, columns) == cells_in(other, columns)
+  claim every column in columns {
+    if column < one.size { one[column] == other[column] }
+  }
+}
+
+proof fn key_decides(one: Row, other: Row, group: Group, table: Table, rows: [Row]) {
+  require table.key == group.key and table.columns == group.key + group.members
+  require one.size == other.size and rows.all_distinct(found => key_of(found, table))
+  require is_left_joined(one, table, rows) and is_left_joined(other, table, rows)
+  require cells_in(one, table.key) == cells_in(other, table.key)
+  claim cells_in(one, table.columns) == cells_in(other, table.columns)
+
+  prove key_of(cells_in(one, table.columns), table) == cells_in(one, table.key)
+  prove key_of(cells_in(other, table.columns), table) == cells_in(one, table.key)
+
+  same_cells(one, other, table.key)
+}
