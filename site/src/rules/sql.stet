@@ -1,14 +1,11 @@
 // Writes a database as SQL. Every name is quoted, so one such as "order" needs no special care.
 import json { Json }
-import ./dump { Dump }
-import ./kinds { Kind }
+import ./dump { Dump, are_spelled }
 import ./schema { Schema, Table }
 import ./sheet { Row }
+import ./sql_values { column_type, literal }
 
 const rows_per_insert = 500
-
-// Leaves room for larger amounts than the sheet has so far.
-const min_precision = 12
 
 // Postgres may refuse to index a key of much more than this.
 const max_key_bytes = 2600
@@ -47,6 +44,8 @@ pub fn with_long_keys(dump: Dump) -> List<Text> {
 }
 
 fn create(schema: Schema, table: Table, rows: [Row], dialect: Dialect) -> Text {
+  proved require are_spelled(rows, table, schema)
+
   var lines = List<Text>()
   if table.is_main() {
     lines.push("{quoted(schema.id_name)} {id_type(rows.size, dialect)}")
@@ -77,21 +76,9 @@ fn id_type(row_count: Int, dialect: Dialect) -> Text {
   }
 }
 
-fn column_type(kind: Kind, cells: [Text], dialect: Dialect) -> Text {
-  longest = cells.map(cell => cell.size).max() else 0
-  match kind {
-    :integer if dialect == :postgres and longest > 9 => "bigint"
-    :decimal | :decimal_comma => {
-      places = cells.map(cell => cell.cut('.').1?.size else 0).max() else 0
-      "numeric({max(longest, min_precision)}, {places})"
-    }
-    // SQLite has no types for these, and sorts them properly as text.
-    :date | :date_day_first | :date_month_first | :timestamp if dialect == :sqlite => "text"
-    else => kind.short
-  }
-}
-
 fn inserts(schema: Schema, table: Table, rows: [Row]) -> List<Text> {
+  proved require are_spelled(rows, table, schema)
+
   id = if table.is_main() { "{quoted(schema.id_name)}, " } else { "" }
   start = "INSERT INTO {quoted(table.name)} ({id}{name_list(schema, table.columns)}) VALUES"
 
@@ -104,16 +91,6 @@ fn inserts(schema: Schema, table: Table, rows: [Row]) -> List<Text> {
   }
 
   tuples.chunks(rows_per_insert).list().map(chunk => "{start}\n{chunk.join(",\n")};")
-}
-
-// A cell of any kind but text has been respelled, and so is safe to write as it is.
-fn literal(cell: Str, kind: Kind) -> Text {
-  if cell.is_empty() { return "NULL" }
-  match kind {
-    :integer | :decimal | :decimal_comma => cell
-    :boolean => cell.upper_ascii()
-    else => "'{cell.replace("'", "''")}'"
-  }
 }
 
 // A query that gives back the corrected sheet.
