@@ -1,9 +1,10 @@
 // Writes a database as SQL. Every name is quoted, so one such as "order" needs no special care.
 import json { Json }
 import ./dump { Dump, are_spelled }
+import ./kinds { Kind, is_spelled }
 import ./schema { Schema, Table }
 import ./sheet { Row }
-import ./sql_values { column_type, literal }
+import ./sql_values { column_type, has_room, literal }
 
 const rows_per_insert = 500
 
@@ -53,19 +54,36 @@ fn create(schema: Schema, table: Table, rows: [Row], dialect: Dialect) -> Text {
 
   for at, column in table.columns {
     cells = rows.map(row => copy row[at])
-    required = if cells.has("") { "" } else { " NOT NULL" }
-    type_name = column_type(schema.kinds[column], cells, dialect)
-    lines.push("{quoted(schema.column_names[column])} {type_name}{required}")
+    lines.push(definition(schema.column_names[column], schema.kinds[column], cells, dialect))
   }
 
-  if not table.is_main() { lines.push("PRIMARY KEY ({name_list(schema, table.key)})") }
-  for link in table.links {
-    target = schema.tables[link]
-    key = name_list(schema, target.key)
-    lines.push("FOREIGN KEY ({key}) REFERENCES {quoted(target.name)} ({key})")
-  }
-
+  lines.append(constraints(schema, table))
   "CREATE TABLE {quoted(table.name)} (\n  {lines.join(",\n  ")}\n);"
+}
+
+fn definition(name: Str, kind: Kind, cells: [Text], dialect: Dialect) -> Text {
+  proved require every cell in cells { is_spelled(cell, kind) }
+  claim any declared: Text {
+    result == "\"{name}\" {declared}{if cells.has("") { "" } else { " NOT NULL" }}"
+      and every cell in cells { has_room(declared, dialect, cell, kind) }
+  }
+
+  required = if cells.has("") { "" } else { " NOT NULL" }
+  "{quoted(name)} {column_type(kind, cells, dialect)}{required}"
+}
+
+fn constraints(schema: Schema, table: Table) -> List<Text> {
+  claim every link in table.links { result.has(foreign_key(schema, schema.tables[link])) }
+
+  var lines = List<Text>()
+  if not table.is_main() { lines.push("PRIMARY KEY ({name_list(schema, table.key)})") }
+  for link in table.links { lines.push(foreign_key(schema, schema.tables[link])) }
+  lines
+}
+
+fn foreign_key(schema: Schema, target: Table) -> Text {
+  key = name_list(schema, target.key)
+  "FOREIGN KEY ({key}) REFERENCES {quoted(target.name)} ({key})"
 }
 
 // The id keeps the sheet's order, and tells repeated rows apart. New rows go on from the last.
