@@ -83,3 +83,9 @@ test "the majority never empties a cell" (rows: List<[Value; 4]>, wishes: List<W
   sheet = generated_sheet(rows)
   expect follow_majority(sheet, sheet, generated_plan(wishes)).all(fix => not fix.value.is_empty())
 }
+
+test "the majority's value is copied as it was written, so its column keeps to one style" {
+  written = sheet_of("item,price\ntea,\"1,5\"\ntea,\"1,5\"\ntea,\"2,5\"")
+  corrected = sheet_of("item,price\ntea,1.5\ntea,1.5\ntea,2.5")
+  expect follow_majority(corrected, written, plan_of(2, [([0], [1])])) == fill([2], [1], ["1,5"])
+}

@@ -90,3 +90,20 @@ test "once she's chosen how a column reads, one odd cell can't change what the o
 
 expect typed(["1,200", "2.5"], chosen: :decimal_comma) == (:text, ["1,200", "2.5"])
 expect typed(["3/4/2026", "1/13/2026"], chosen: :date_day_first).0 == :text
+
+test "any two currencies keep their column as text" {
+  signs: List<Text> = ["$", "€", "£", "¥", "₹"]
+  for first in signs {
+    for second in signs {
+      kind = typed(["5", "{first}5", "", "5 {second}"]).0
+      expect kind == if first == second { :integer } else { :text }
+    }
+  }
+}
+
+type Twelve = Int where 1 <= it <= 12
+
+test "the order of dates is never guessed, however many there are" (dates: List<(Twelve, Twelve)>) {
+  cells: List<Text> = dates.map(((first, second)) => "{first}/{second}/2026")
+  if dates.any(((first, second)) => first != second) { expect typed(cells) == (:text, cells) }
+}

@@ -22,3 +22,10 @@ test "any header gives a short name that needs no escaping" (header: Text) {
     expect not name.has('"') and not name.has(' ') and not name.has_controls()
   }
 }
+
+test "no column has the name of one that Postgres adds" {
+  name = each("tableoid", "xmin", "cmin", "xmax", "cmax", "ctid")
+  expect column_name(name) == "{name}_value"
+}
+
+expect table_name("orders_id_seq") == "orders_id_seq_table"

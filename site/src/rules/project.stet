@@ -52,6 +52,14 @@ pub fn Project.empty() -> Project {
 
 // Saved decisions may have been changed by hand, or made by a version that read the text otherwise.
 pub fn Decisions.suit(self, sheet: Sheet) -> Bool {
+  claim result
+    == (@headers.size == sheet.headers.size
+      and @kinds.size == sheet.headers.size
+      and @plan.width == sheet.headers.size
+      and every fix in @fixes {
+        fix.row < sheet.rows.size and fix.column < sheet.rows[fix.row].size
+      })
+
   [@headers.size, @kinds.size, @plan.width].all(width => width == sheet.width())
     and @fixes.all(fix => fix.row < sheet.rows.size and fix.column < sheet.width())
 }

@@ -58,3 +58,28 @@ test "cells that were copied with tabs are split there, however many commas they
 }
 
 expect read("\u{feff}\"a\",b\n1,2").sheet.headers == ["a", "b"]
+
+const awkward_cells: List<Text> = [
+  "", "007", " a ", "#1", "--", "=1+1", "a,b", "1,2,3,4", "a;b;c;d", "a|b", "a\tb", "a\nb", "\"",
+  "'",
+]
+
+type Awkward = Size where it < awkward_cells.size
+
+test "no cell is lost or changed, whatever separates them" (drawn: List<[Awkward; 3]>) {
+  separator: csv.Separator = each('\t', ',', ';', '|')
+  rows: List<Row> = drawn.map(row => row.map(at => copy awkward_cells[at]))
+  var writer = csv.Writer.for_programs(separator)
+  writer.write_row(["x", "y", "z"])
+  writer.write_row(["1", "2", "3"])
+  for row in rows { writer.write_row(row) }
+
+  reading = read(writer.take_text())
+  expect reading.sheet.rows[1..] == rows.filter(row => row != ["", "", ""])
+  expect reading.blank_rows == rows.count(row => row == ["", "", ""])
+}
+
+test "a last column that has cells but no name is kept" {
+  sheet = read("a,b,\n1,2,\n3,4,5").sheet
+  expect sheet.headers == ["a", "b", "Column 3"] and sheet.rows[1] == ["3", "4", "5"]
+}

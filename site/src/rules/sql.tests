@@ -72,3 +72,12 @@ test "the join query keeps unlinked rows, and the sheet's order" {
     `ORDER BY "order"."id";`,
   ]
 }
+
+test "a key is too long if its columns are together" {
+  for (size, too_long) in [(1300, 0), (1301, 1)] {
+    typed =
+      with_kinds(sheet_of("a,b,c\n{"x".repeat(1300)},{"y".repeat(size)},z"), [none, none, none])
+    finished = Dump.of(typed, plan_of(3, [([0, 1], [2])]), "main", typed.sheet.headers)
+    expect with_long_keys(finished).size == too_long
+  }
+}
