@@ -72,3 +72,13 @@ test "work goes on when the browser can't save it" {
   tab.click("Save")
   expect shown_cells(tab) == ["Tea", "4.50", "Oats", "3.25"]
 }
+
+test "a NUL, which would cut the script short, can't be typed into a cell" {
+  tab = with_sheet(prices)
+  tab.click("Edit row 1")
+  tab.type("item", "Te\u{0}a")
+  tab.click("Save")
+  expect tab.is_visible("A database can't store the NUL character.")
+  tab.click("Cancel")
+  expect tab.is_disabled("Undo")
+}

@@ -88,3 +88,54 @@ test "she's warned of a key that Postgres may refuse" {
   tab.click("SQLite")
   expect tab.count(role(:alert)) == 0
 }
+
+test "the script and the sheet that she takes have her names, types and fixes" {
+  tab = with_sheet("Item\tDay\tCost\tAisle\n tea \t3/4/2026\t$1,200.5\t7\njam\t5/6/2026\t$2.25\t12")
+  tab.click("Day first")
+  tab.type("Type of Aisle", "Text")
+  tab.type("Name of Cost", "Price")
+  tab.press("enter")
+  tab.click("Edit row 2")
+  tab.type("item", "it's jam")
+  tab.click("Save")
+  tab.click("Find the tables")
+  tab.type("Name of records", "Stock")
+  tab.press("enter")
+  for button in ["Keep it as one table", "Download", "Download the corrected sheet as CSV"] {
+    tab.click(button)
+  }
+
+  [script, sheet] = tab.downloads() else panic("there are two files")
+  expect script.text() == """
+    BEGIN;
+
+    CREATE TABLE "stock" (
+      "id" integer GENERATED BY DEFAULT AS IDENTITY (START WITH 3) PRIMARY KEY,
+      "item" text NOT NULL,
+      "day" date NOT NULL,
+      "price" numeric(12, 2) NOT NULL,
+      "aisle" text NOT NULL
+    );
+
+    INSERT INTO "stock" ("id", "item", "day", "price", "aisle") VALUES
+      (1, 'tea', '2026-04-03', 1200.50, '7'),
+      (2, 'it''s jam', '2026-06-05', 2.25, '12');
+
+    COMMIT;
+
+    """
+  expect sheet.text().lines()[1..] == ["tea,2026-04-03,1200.50,7", "it's jam,2026-06-05,2.25,12"]
+}
+
+test "a script that's too long to show is copied and downloaded whole" {
+  set_time_limit(120s)
+  rows = List.filled_by(1200, at => "{at},row number {at}")
+  tab = with_sheet("Count,Note\n{rows.join("\n")}")
+  for button in ["Find the tables", "Keep it as one table", "Copy SQL", "Download"] {
+    tab.click(button)
+  }
+
+  script = tab.downloads()[0].text()
+  expect script.count("'row number ") == 1200 and script.ends_with("COMMIT;\n")
+  expect tab.copied() == script
+}
