@@ -38,14 +38,12 @@ pub fn with_fixes(sheet: Sheet, fixes: [Fix], trims: Bool) -> Sheet {
 
   var rows = copy sheet.rows
   for done, fix in fixes {
-    invariant rows.size == sheet.rows.size
     invariant every at, row in sheet.rows {
       rows[at].size == row.size and every column, cell in row {
         rows[at][column] == after_fixes(cell, at, column, fixes[..done])
       }
     }
 
-    prove fixes[..done + 1][..done] == fixes[..done]
     rows[fix.row][fix.column] = fix.value
   }
 

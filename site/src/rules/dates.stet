@@ -1,6 +1,6 @@
 // Reads dates and times, and spells them as databases do.
 import time
-import ./amounts { all_digits, has_leading_zero, is_digit }
+import ./amounts { all_digits, is_digit }
 import ./numbers { are_digits }
 
 const separators = ascii_set("/.-")
@@ -80,11 +80,6 @@ pub fn read_local(cell: Str, is_day_first: Bool) -> Text? {
   (second, some(year)) = rest.cut_in(separators) else return none
   if not (are_digits(first) and are_digits(second) and are_digits(year)) { return none }
   (day, month) = if is_day_first { (first, second) } else { (second, first) }
-
-  spec (one, two) = (first.size, first.size + 1 + second.size)
-  prove cell.bytes[..one] == first and cell.bytes[one + 1..two] == second
-  prove cell.bytes[two + 1..] == year
-  prove not is_digit(cell[one]) and not is_digit(cell[two])
   date_of(year, month, day)
 }
 
@@ -106,7 +101,6 @@ fn two_digits(digits: Str) -> Text {
   proved require all_digits(digits) and digits.size <= 2
   claim result.size == 2 and is_number(result, value_of_digits(digits, 10))
 
-  proof amounts.digits_are_characters(digits)
   digits.pad_start(2, '0')
 }
 
@@ -134,11 +128,3 @@ fn read_time(clock: Str) -> Text? {
 }
 
 fn is_at_most(pair: Str, last: Str) -> Bool { pair.size == 2 and are_digits(pair) and pair <= last }
-
-// A year that's first never begins with a zero.
-pub proof fn year_comes_first(cell: [u8]) {
-  require cell.size >= 10 and is_plain_date(cell[..10])
-  claim not has_leading_zero(cell)
-
-  prove is_digit(cell[0]) and cell[0] != '0'
-}

@@ -147,7 +147,7 @@ pub proof fn links_hold(dump: Dump, at: Int, link: Size, found: Row, key: Row) {
 
   claim any linked in dump.contents[link] { key_of(linked, target) == key }
 
-  prove any row in dump.database.source { found == cells_in(row, table.columns) }
+  // It came from a row of the sheet, and that row's key is in the target.
   prove every row in dump.database.source {
     if found == cells_in(row, table.columns) { cells_in(row, target.key) == key }
   }

@@ -172,12 +172,6 @@ fn respell_cell(cell: Str, kind: Kind) -> Text? {
   proved require kind is not :integer | :decimal | :decimal_comma | :text
   claim if result is some(plain) { is_faithful(cell, kind, plain) }
 
-  prove if cell.size >= 10 and dates.is_plain_date(cell.bytes[..10]) {
-    not has_leading_zero(cell)
-  } by {
-    dates.year_comes_first(cell)
-  }
-
   match kind {
     :boolean => read_boolean(cell)
     :date => dates.read_iso(cell)

@@ -33,9 +33,6 @@ fn read(cell: Str, point: Point) -> Number? {
   // Writing 007 as a number would lose its zeros.
   if whole.size > 1 and whole.starts_with("0") { return none }
 
-  prove cell == (if is_negative { "-" } else { "" }) + cell.trim_prefix("-")
-  prove bare(cell, point) == numeral(is_negative, whole, point, fraction)
-  prove is_in_thousands(cell, point)
   proof amounts.leading_zero_shows(cell, is_negative, whole, point, fraction)
   Number { is_negative, currency, whole, fraction }
 }
@@ -71,11 +68,9 @@ fn without_currency(text: Str, point: ProofOnly<u8>) -> (Str, Str) {
   claim if is_in_thousands(result.1, point) { is_in_thousands(text, point) }
 
   for currency in currencies {
-    prove every c in currency.bytes { amounts.is_ornament(c) }
     if text.strip_prefix(currency) is some(rest) {
       amount = rest.trim_start()
       spec before = currency.bytes + rest.bytes[..rest.size - amount.size]
-      prove text == before + amount + []
       proof amounts.ornaments_are_ignored(before, amount, [], point)
       return (currency, amount)
     }
@@ -83,7 +78,6 @@ fn without_currency(text: Str, point: ProofOnly<u8>) -> (Str, Str) {
     if text.strip_suffix(currency) is some(rest) {
       amount = rest.trim_end()
       spec after = rest.bytes[amount.size..] + currency.bytes
-      prove text == [] + amount + after
       proof amounts.ornaments_are_ignored([], amount, after, point)
       return (currency, amount)
     }
@@ -106,8 +100,6 @@ fn without_separators(text: Str, point: Point) -> Text? {
   is_grouped = text.has(separator)
   var digits = ""
   for at, c in text.bytes {
-    invariant all_digits(digits) and digits == bare(text.bytes[..at], point)
-    invariant at == 0 or digits.size > 0
     invariant every earlier in 0..at {
       if is_grouped and (text.size - earlier) % 4 == 0 {
         text[earlier] == separator
@@ -142,7 +134,6 @@ fn Number.spelled(self, places: Int) -> Text {
 
   spec padded = @fraction.bytes + repeated_byte('0', places - @fraction.size)
   proof amounts.digits_are_characters(@fraction)
-  prove plain == numeral(@is_negative and not is_zero, @whole, '.', padded)
   proof amounts.numeral_reads_back(@is_negative and not is_zero, @whole, '.', padded)
   proof amounts.zeros_multiply(@whole.bytes + @fraction.bytes, places - @fraction.size)
   prove if is_zero { value_of_digits(@whole.bytes + @fraction.bytes, 10) == 0 } by {

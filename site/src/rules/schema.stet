@@ -117,7 +117,6 @@ proof fn is_linked_to(tables: [Table], plan: Plan, at: Int) {
   }
 
   prove every column in key { tables[host].columns.has(column) }
-  prove tables[host].links.has(at)
 }
 
 fn add_table(edit tables: List<Table>, name: Str, color: Size, key: [Size], columns: [Size]) {

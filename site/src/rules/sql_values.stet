@@ -86,10 +86,8 @@ pub fn literal(cell: Str, kind: Kind) -> Text {
     :integer | :decimal | :decimal_comma => cell
     :boolean => cell.upper_ascii()
     else => {
-      quoted = "'{cell.replace("'", "''")}'"
       proof doubled_quotes_read_back(cell)
-      prove quoted.bytes[1..] == cell.bytes.replace("'", "''") + "'"
-      quoted
+      "'{cell.replace("'", "''")}'"
     }
   }
 }

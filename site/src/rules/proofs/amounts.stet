@@ -14,11 +14,6 @@ pub proof fn numeral_reads_back(is_negative: Bool, whole: [u8], point: u8, fract
   claim whole_of(text, point) == whole and fraction_of(text, point) == fraction
   claim is_numeral(text, point)
   claim units(text, point) == if is_negative { -count } else { count }
-
-  prove has_minus(text) == is_negative
-  prove unsigned(text) == if fraction.size == 0 { whole } else { whole + [point] + fraction }
-  prove not whole.has(point)
-  prove if fraction.size > 0 { unsigned(text).find(point) == some(whole.size) }
 }
 
 pub proof fn zeros_multiply(digits: [u8], count: Int) {
@@ -27,11 +22,7 @@ pub proof fn zeros_multiply(digits: [u8], count: Int) {
   claim value_of_digits(digits + repeated_byte('0', count), 10)
     == value_of_digits(digits, 10) * 10.power(count)
 
-  if count > 0 {
-    zeros_multiply(digits, count - 1)
-    prove (digits + repeated_byte('0', count))[..digits.size + count - 1]
-      == digits + repeated_byte('0', count - 1)
-  }
+  if count > 0 { zeros_multiply(digits, count - 1) }
 }
 
 pub proof fn zeros_are_worthless(digits: [u8]) {
@@ -69,13 +60,11 @@ pub proof fn leading_zero_shows(
   if has_leading_zero(cell) and cell.find_where(c => is_digit(c)) is some(first) {
     (before, pair, after) = (cell[..first], cell[first..first + 2], cell[first + 2..])
     prove cell == before + pair + after
-    prove bare(pair, point) == pair
     prove bare(cell, point) == bare(before, point) + pair + bare(after, point)
-    prove every c in bare(before, point) { not is_digit(c) }
     sign_size = if is_negative { 1 } else { 0 }
     prove is_digit(bare(cell, point)[sign_size])
-    prove bare(cell, point)[bare(before, point).size] == '0'
+
+    // Only the sign can come before the first digit, so the pair begins the whole part.
     prove bare(before, point).size == sign_size
-    prove is_digit(bare(cell, point)[sign_size + 1])
   }
 }

@@ -17,12 +17,6 @@ proof fn lookup_is_table(lookup: Lookup, rows: [Row], group: Group, table: Table
   }
 
   prove every at, entry in entries { key_of(rows[at], table) == entry.key }
-  prove every found in rows {
-    any row in sheet { found == cells_in(row, table.columns) }
-  }
-
-  prove rows.all_distinct(found => key_of(found, table))
-  prove every row in sheet { is_left_joined(row, table, rows) }
 }
 
 proof fn spelling_is_kept(rows: [Row], table: Table, schema: Schema, typed: TypedSheet) {
@@ -86,9 +80,4 @@ proof fn key_decides(one: Row, other: Row, group: Group, table: Table, rows: [Ro
   require is_left_joined(one, table, rows) and is_left_joined(other, table, rows)
   require cells_in(one, table.key) == cells_in(other, table.key)
   claim cells_in(one, table.columns) == cells_in(other, table.columns)
-
-  prove key_of(cells_in(one, table.columns), table) == cells_in(one, table.key)
-  prove key_of(cells_in(other, table.columns), table) == cells_in(one, table.key)
-
-  same_cells(one, other, table.key)
 }

@@ -8,9 +8,6 @@ proof fn doubled_quotes_read_back(cell: [u8]) {
     (before, after) = (cell[..at], cell[at + 1..])
     rest = after.replace("'", "''") + "'"
     doubled_quotes_read_back(after)
-    prove ("''".bytes + rest)[2..] == rest
-    prove cell == before + ("'".bytes + after)
-    prove cell.replace("'", "''") + "'" == before + ("''".bytes + rest)
     plain_bytes_read_back(before, "''".bytes + rest, "'".bytes + after)
   } else {
     plain_bytes_read_back(cell, "'", [])
@@ -22,9 +19,5 @@ proof fn plain_bytes_read_back(plain: [u8], rest: [u8], read: [u8]) {
   decreases plain.size
   claim rest_of_string(plain + rest) == some(plain + read)
 
-  if plain.size > 0 {
-    plain_bytes_read_back(plain[1..], rest, read)
-    prove (plain + rest)[1..] == plain[1..] + rest
-    prove [plain[0]] + (plain[1..] + read) == plain + read
-  }
+  if plain.size > 0 { plain_bytes_read_back(plain[1..], rest, read) }
 }
