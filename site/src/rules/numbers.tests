@@ -18,3 +18,6 @@ test "every short run of digits and marks is read just if it's well written" {
     }
   }
 }
+
+// The claims pass over spaces and currency signs wherever they are.
+expect read(each("1 200", "1$2", "$5$", "$-5", "- 5", "5 $ 5"), '.') is none
