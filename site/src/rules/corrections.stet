@@ -3,7 +3,7 @@
 import json { Json }
 import unicode
 import ./amounts { has_leading_zero }
-import ./kinds { Kind, is_code, is_same_value, is_spelled, may_lose_zeros, type_column }
+import ./kinds { Kind, heeds, is_code, is_same_value, is_spelled, may_lose_zeros, type_column }
 import ./sheet { Row, Sheet }
 
 // A new value for one cell. A later fix to the same cell replaces an earlier one.
@@ -72,8 +72,10 @@ pub type TypedSheet { pub readonly sheet: Sheet, pub readonly kinds: List<Kind> 
 
 // `chosen` has a kind for each column, or none to have it inferred.
 pub fn with_kinds(sheet: Sheet, chosen: [Kind?]) -> TypedSheet {
+  require chosen.size == sheet.headers.size
   claim result.kinds.size == sheet.headers.size and result.sheet.headers == sheet.headers
   claim result.sheet.rows.size == sheet.rows.size
+  claim every column, kind in result.kinds { heeds(kind, chosen[column]) }
 
   // A text column is never respelled.
   claim every at, row in sheet.rows {

@@ -72,6 +72,17 @@ pub spec fn is_faithful(written: Str, kind: Kind, plain: Str) -> Bool {
     and if has_leading_zero(written) { kind == :text or may_lose_zeros(kind) }
 }
 
+// Her choice of a decimal mark, or of an order for dates, isn't swapped for the other.
+pub spec fn heeds(kind: Kind, chosen: Kind?) -> Bool {
+  match chosen {
+    some(:integer | :decimal) => kind != :decimal_comma
+    some(:decimal_comma) => kind != :integer and kind != :decimal
+    some(:date_day_first) => kind != :date_month_first
+    some(:date_month_first) => kind != :date_day_first
+    else => true
+  }
+}
+
 // A column's cells as values of one kind.
 pub data Typed { kind: Kind, cells: List<Text> }
 
@@ -85,14 +96,7 @@ pub fn type_column(cells: [Text], chosen: Kind?) -> Typed {
   // Codes with leading zeros are kept as text, whatever was chosen.
   claim if any cell in cells { is_code(cell) } { result.kind == :text }
 
-  // Her choice of a decimal mark, or of an order for dates, is never swapped for the other.
-  claim match chosen {
-    some(:integer | :decimal) => result.kind != :decimal_comma
-    some(:decimal_comma) => result.kind != :integer and result.kind != :decimal
-    some(:date_day_first) => result.kind != :date_month_first
-    some(:date_month_first) => result.kind != :date_day_first
-    else => true
-  }
+  claim heeds(result.kind, chosen)
 
   if cells.any(cell => is_code(cell)) { return Typed { kind: :text, cells } }
   if chosen is some(kind) and read_as(cells, kind) is some(typed) { return typed }
