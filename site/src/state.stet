@@ -104,7 +104,7 @@ pub fn restore(row: Size, column: Size) {
 // One odd value can turn a whole column to text, which she needs to know.
 fn set_fixes(take next: List<Fix>) {
   kinds_before = copy @kinds
-  decide(Decisions { ..@decisions, fixes: next })
+  decide(@decisions.with_fixes(@pasted.sheet, next))
   for column, kind in @kinds {
     if kind != kinds_before[column] {
       toasts.show("{@column_names[column]} is now read as {kind.noun}.", kind: :warning)

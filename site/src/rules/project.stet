@@ -64,6 +64,10 @@ pub fn Decisions.suit(self, sheet: Sheet) -> Bool {
     and @fixes.all(fix => fix.row < sheet.rows.size and fix.column < sheet.width())
 }
 
+pub fn Decisions.with_fixes(self, pasted: Sheet, take fixes: List<Fix>) -> Decisions {
+  Decisions { ..self, fixes }
+}
+
 // Whether starting over would lose anything.
 pub fn Decisions.has_work(self, sheet: Sheet) -> Bool {
   self != Decisions { ..Decisions.first(sheet, @main_name), step: @step }

@@ -1,0 +1,49 @@
+import ./corrections
+import ./helpers { sheet_of }
+
+// Each can be read in no way, in one, or in two that disagree.
+const samples: List<Text> = [
+  "1,200", "1.200", "2,5", "2.5", "7", "3/4/2026", "13/1/2026", "1/13/2026", "2026-05-06", "n/a",
+  "",
+]
+
+// What the first cell says in the corrected sheet, or none if it's left as text.
+fn first_value(decisions: Decisions, pasted: Sheet) -> Text? {
+  written = corrections.with_fixes(pasted, decisions.fixes, decisions.trims)
+  typed = corrections.with_kinds(written, decisions.kinds)
+  if typed.kinds[0] == :text { none } else { typed.sheet.rows[0][0].without_trailing_zeros() }
+}
+
+test "making a fix, or putting it back, never gives another cell a different value" {
+  set_time_limit(120s)
+  chosen = each([none] + Kind.all.map(kind => some(kind)))
+  for untouched in samples {
+    for old_cell in samples {
+      pasted = sheet_of("cell\trow\n{untouched}\t1\n{old_cell}\t2")
+      first = Decisions { ..Decisions.first(pasted, "main"), kinds: [chosen, none] }
+      for value in samples {
+        fixed = first.with_fixes(pasted, [Fix { row: 1, column: 0, value }])
+        for (before, after) in [(first, fixed), (fixed, fixed.with_fixes(pasted, []))] {
+          if first_value(before, pasted) is some(was) and first_value(after, pasted) is some(now) {
+            expect (old_cell, value, now) == (old_cell, value, was)
+          }
+        }
+      }
+    }
+  }
+}
+
+test "a fix that leaves no cell in doubt lets its column take the type that now fits" {
+  for (cells, value, kind) in [
+    ("7\n8", "2,5", Kind.decimal_comma),
+    ("2,5\n2,5", "3,5", :decimal_comma),
+    ("1,200\n8", "2.5", :decimal),
+    ("1,200\nn/a", "8", :integer),
+    ("5/5/2026\n6/6/2026", "1/13/2026", :date_month_first),
+  ] {
+    pasted = sheet_of("cell\tnote\n{cells}\tx")
+    fixed = Decisions.first(pasted, "main").with_fixes(pasted, [Fix { row: 1, column: 0, value }])
+    written = corrections.with_fixes(pasted, fixed.fixes, true)
+    expect corrections.with_kinds(written, fixed.kinds).kinds[0] == kind
+  }
+}
