@@ -103,12 +103,17 @@ pub fn restore(row: Size, column: Size) {
 
 // One odd value can turn a whole column to text, which she needs to know.
 fn set_fixes(take next: List<Fix>) {
-  kinds_before = copy @kinds
+  (kinds_before, chosen_before) = (copy @kinds, copy @chosen_kinds)
   decide(@decisions.with_fixes(@pasted.sheet, next))
   for column, kind in @kinds {
-    if kind != kinds_before[column] {
-      toasts.show("{@column_names[column]} is now read as {kind.noun}.", kind: :warning)
+    if kind == kinds_before[column] { continue }
+    news = if @chosen_kinds[column] == chosen_before[column] {
+      "is now read as {kind.noun}"
+    } else {
+      "now reads another way, so it's text until you choose its type"
     }
+
+    toasts.show("{@column_names[column]} {news}.", kind: :warning)
   }
 }
 

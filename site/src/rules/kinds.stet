@@ -132,9 +132,22 @@ fn infer(cells: [Text]) -> Kind {
 // Whether the dates all make sense both day first and month first, with different meanings. Only
 // the sheet's owner can settle that.
 pub fn has_ambiguous_dates(cells: [Text]) -> Bool {
-  day_first = respell(cells, :date_day_first) else return false
-  month_first = respell(cells, :date_month_first) else return false
-  day_first != month_first
+  reads_both_ways(cells, :date_day_first, :date_month_first)
+}
+
+fn reads_both_ways(cells: [Text], one: Kind, other: Kind) -> Bool {
+  as_one = respell(cells, one) else return false
+  as_other = respell(cells, other) else return false
+  as_one != as_other
+}
+
+// Whether a change to a column gives it the other decimal mark or order of dates, and it has a cell
+// whose value depends on that.
+pub fn turns_round(before: [Text], after: [Text], chosen: Kind?) -> Bool {
+  if before == after { return false }
+
+  (was, now) = (type_column(before, chosen).kind, type_column(after, chosen).kind)
+  are_at_odds(was, now) and after.any(cell => reads_both_ways([copy cell], was, now))
 }
 
 fn has_both_answers(cells: [Text]) -> Bool {
