@@ -89,3 +89,10 @@ test "the majority's value is copied as it was written, so its column keeps to o
   corrected = sheet_of("item,price\ntea,1.5\ntea,1.5\ntea,2.5")
   expect follow_majority(corrected, written, plan_of(2, [([0], [1])])) == fill([2], [1], ["1,5"])
 }
+
+test "the majority leaves a street alone that as many rows have, with whatever phones" {
+  more = each("", "\nAda,High St,4")
+  sheet =
+    sheet_of("who,street,phone\nAda,Mill Rd,1\nAda,Mill Rd,1\nAda,High St,2\nAda,High St,3{more}")
+  expect follow_majority(sheet, sheet, plan_of(3, [([0], [1, 2])])) == []
+}
