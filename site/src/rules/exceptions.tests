@@ -96,3 +96,26 @@ test "the majority leaves a street alone that as many rows have, with whatever p
     sheet_of("who,street,phone\nAda,Mill Rd,1\nAda,Mill Rd,1\nAda,High St,2\nAda,High St,3{more}")
   expect follow_majority(sheet, sheet, plan_of(3, [([0], [1, 2])])) == []
 }
+
+// The rows that have the same key as this one, which is in their first column.
+fn namesakes(sheet: Sheet, row: Row) -> List<Row> { sheet.rows.filter(other => other[0] == row[0]) }
+
+test "the majority only replaces a value with one that more of its key's rows have" (
+  rows: List<[Value; 4]>,
+) {
+  sheet = generated_sheet(rows)
+  for fix in follow_majority(sheet, sheet, plan_of(4, [([0], [1, 2, 3])])) {
+    votes = namesakes(sheet, sheet.rows[fix.row]).map(row => copy row[fix.column])
+    replaced = sheet.rows[fix.row][fix.column]
+    against = if replaced.is_empty() { 0 } else { votes.count(vote => vote == replaced) }
+    expect votes.count(vote => vote == fix.value) > against
+  }
+}
+
+test "a full version that most of a key's rows have always wins" (others: List<[Value; 3]>) {
+  winner: [Value; 4] = [:a, :a, :b, :a]
+  losers: List<[Value; 4]> = others.map(it => [Value.a, it[0], it[1], it[2]])
+  sheet = generated_sheet(losers + List.filled(losers.size + 1, winner))
+  fixes = follow_majority(sheet, sheet, plan_of(4, [([0], [1, 2, 3])]))
+  expect with_fixes(sheet, fixes, false).rows.all(row => row == ["a", "a", "b", "a"])
+}
