@@ -19,7 +19,25 @@ pub fn Exception.rows(self) -> List<Size> { @versions.flat_map(version => copy v
 // Whether the first version beats all the others. Empty cells have no vote, or an address that was
 // typed once and left blank on a customer's other rows would be erased.
 pub fn Exception.has_majority(self) -> Bool {
-  @versions.size > 1 and @versions[1..].all(other => @versions[0].beats(other))
+  @versions.size > 1
+    and @versions[1..].all(other => @versions[0].beats(other))
+    and @wins_each_column()
+}
+
+// Versions that differ only in their phones are still on one side about the street.
+fn Exception.wins_each_column(self) -> Bool {
+  for at, leading in @versions[0].values {
+    var votes = Map<Text, Int>()
+    for version in @versions {
+      votes.get_or_insert(version.values[at], 0) += version.rows.size
+    }
+
+    if votes.any((value, count) => value != leading and value != "" and count >= votes[leading]) {
+      return false
+    }
+  }
+
+  true
 }
 
 fn Version.beats(self, other: Version) -> Bool {
