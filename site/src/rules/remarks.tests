@@ -14,3 +14,8 @@ expect remark(["1", "2", "3", "4", "1e5"]) == :plain("1")
 
 expect choices(["1", "2"]) == [:integer, :decimal, :decimal_comma, :text]
 expect choices(["1", "02"]) == [:text]
+
+test "a price with cents isn't among the cells that she's advised to empty" {
+  cells: List<Text> = List.filled(8, Text("$4")) + ["n/a", "$2.50"]
+  expect remark(cells) == :misfits(:decimal, [8])
+}

@@ -77,3 +77,9 @@ test "an edit to one row doesn't turn round the dates that she said are day firs
   expect tab.is_visible("day is now read as text.")
   expect shown_cells(tab) == ["tea", "3/4/2026", "jam", "1/13/2026"]
 }
+
+test "she's told of an odd cell that has a figure in it, but isn't offered to empty it" {
+  tab = with_sheet("Item\tCost{"\ntea\t$4".repeat(8)}\njam\tn/a\nrefund\t($40.00)")
+  expect tab.is_visible("These are whole numbers, but for n/a in row 9 and 1 more.")
+  expect tab.count(css(".remark button")) == 0
+}
