@@ -1,4 +1,5 @@
-import test_tabs { css }
+import csv
+import test_tabs { css, role }
 import ./helpers { shown_cells, with_sample, with_sheet }
 
 with test_tabs
@@ -82,4 +83,23 @@ test "she's told of an odd cell that has a figure in it, but isn't offered to em
   tab = with_sheet("Item\tCost{"\ntea\t$4".repeat(8)}\njam\tn/a\nrefund\t($40.00)")
   expect tab.is_visible("These are whole numbers, but for n/a in row 9 and 1 more.")
   expect tab.count(css(".remark button")) == 0
+}
+
+test "taking all the page's advice about odd cells erases no figure" {
+  set_time_limit(120s)
+  usual = each("$4", "4,5", "1/13/2026")
+  odd: List<Text> = [
+    "?", "$2.50", "($40.00)", "€7", "12 kg", "1 200", "$007", "17/1/2026", "2026-02-30",
+  ]
+  rows = List.filled(9, odd.map(_ => Text(usual))) + [odd.map(_ => Text("n/a")), odd]
+  tab = with_sheet(rows.map(row => row.join("\t")).join("\n"))
+  for at in 1..=odd.size {
+    button = css(".card li:nth-child({at}) .remark button")
+    if tab.count(button) == 1 { tab.click(button) }
+  }
+
+  tab.click(role(:tab, "SQL"))
+  tab.click("Download the corrected sheet as CSV")
+  last_row = csv.rows(tab.downloads()[0].text(), ',')[10]
+  expect last_row.map(cell => cell.is_empty()) == odd.map(cell => cell == "?")
 }
