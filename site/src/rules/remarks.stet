@@ -31,16 +31,16 @@ pub fn remark_on(written: [Text], corrected: [Text], kind: Kind) -> Remark {
   :respelled(changed.size, written[first], corrected[first])
 }
 
-// Finds the few cells, such as "n/a", that keep a column from having a better kind than text.
+// Finds the fewest cells, such as "n/a", that keep a column from having a better kind than text.
 fn find_misfits(cells: [Text]) -> Remark? {
   allowed = cells.count(cell => not cell.is_empty()) / cells_per_misfit
-  for candidate in Kind.all {
-    rows = rows_unlike(cells, candidate, allowed) else continue
+  candidates = Kind.all.filter_map(kind => rows_unlike(cells, kind, allowed))
+  for rows in candidates.sorted_by(rows => rows.size) {
     var rest = cells.list()
     for row in rows { rest[row] = "" }
     kind = type_column(rest, none).kind
 
-    // If the odd cells are numbers too, they're more than slips, and emptying them is bad advice.
+    // If the odd cells are numbers too, they're more than slips.
     if not rows.is_empty() and kind != :text and not rows.any(row => is_number(cells[row])) {
       return :misfits(kind, rows)
     }
@@ -48,6 +48,9 @@ fn find_misfits(cells: [Text]) -> Remark? {
 
   none
 }
+
+// An odd cell with a digit in it, such as ($40.00) or 12 kg, needs correcting and not emptying.
+pub fn may_empty(cells: [Text]) -> Bool { cells.all(cell => not cell.bytes.any(c => c.is_digit())) }
 
 fn is_number(cell: Str) -> Bool { cell.to_float() is not none }
 

@@ -66,11 +66,11 @@ view ColumnRow(column: Size) {
     <select aria-label="Type of {@header}" value={@kind} on.change={choose(column, value)}>
       for choice in @choices { <option value={choice.name}>{choice.label}</option> }
     </select>
-    <RemarkLine column={column} remark={@remark}/>
+    <RemarkLine column={column} remark={@remark} written={@written}/>
   </li>
 }
 
-view RemarkLine(column: Size, remark: Remark) {
+view RemarkLine(column: Size, remark: Remark, written: [Text]) {
   <p class="remark" class.asks={remark is :ambiguous_dates(_) | :misfits(_, _)}>
     match remark {
       :plain(example) => <span>"Such as " <code>{example.first_chars(40)}</code></span>
@@ -93,14 +93,16 @@ view RemarkLine(column: Size, remark: Remark) {
       :misfits(kind, rows) => {
         <span>
           "These are {kind.noun}, but for "
-          <code>{(state.written.rows.get(rows[0])?.get(column) else "").first_chars(40)}</code>
+          <code>{written[rows[0]].first_chars(40)}</code>
           " in row {rows[0] + 1}"
           if rows.size > 1 { " and {rows.size - 1} more" }
           "."
         </span>
-        <button class="small" on.click={state.fix(fill(rows, [column], [""]))}>
-          "Empty {rows.size.with_noun("cell", "cells")}"
-        </button>
+        if remarks.may_empty(rows.map(row => copy written[row])) {
+          <button class="small" on.click={state.fix(fill(rows, [column], [""]))}>
+            "Empty {rows.size.with_noun("cell", "cells")}"
+          </button>
+        }
       }
     }
   </p>
