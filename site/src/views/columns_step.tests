@@ -103,3 +103,11 @@ test "taking all the page's advice about odd cells erases no figure" {
   last_row = csv.rows(tab.downloads()[0].text(), ',')[10]
   expect last_row.map(cell => cell.is_empty()) == odd.map(cell => cell == "?")
 }
+
+test "she's warned when two ditto marks have made one row of two" {
+  tab = with_sheet("Name\tAddress\tItem\nAda\t1 Mill Rd\ttea\nAda\t\"\tjam\nAda\t\"\toats")
+  expect tab.has_text(
+    role(:alert),
+    "A quotation mark on line 3 may have run several rows into one.",
+  )
+}
