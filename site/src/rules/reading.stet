@@ -24,8 +24,14 @@ pub fn Problem.message(self) -> Text {
   }
 }
 
-// A sheet, and what had to be done to make it a rectangle.
-pub data Reading { sheet: Sheet, blank_rows: Int = 0, short_rows: Int = 0 }
+// A sheet, and what had to be done to make it a rectangle. `run_on_line` is the first line where
+// several rows seem to have been read as one.
+pub data Reading {
+  sheet: Sheet,
+  blank_rows: Int = 0,
+  short_rows: Int = 0,
+  run_on_line: Int? = none,
+}
 
 data Line { number: Int, cells: Row }
 

@@ -83,3 +83,27 @@ test "a last column that has cells but no name is kept" {
   sheet = read("a,b,\n1,2,\n3,4,5").sheet
   expect sheet.headers == ["a", "b", "Column 3"] and sheet.rows[1] == ["3", "4", "5"]
 }
+
+table Copied | text: Str {
+  nothing    | ""
+  word       | "a"
+  ditto      | "\""
+  opening    | "\"a"
+  inches     | "12\""
+  nickname   | "\"a\" b"
+}
+
+// A spreadsheet doesn't quote a cell for its quotation marks alone.
+test "every copied row is read, or she's told why not" (drawn: List<[Copied; 3]>) {
+  lines = drawn.map(row => row.map(cell => Text(cell.text)).join("\t"))
+  reading = read("x\ty\tz\n1\t2\t3\n{lines.join("\n")}") catch :bad_quote(..) | :long_row(..) {
+    return
+  }
+
+  is_whole = reading.sheet.rows.size + reading.blank_rows == 1 + lines.size
+  expect is_whole == (reading.run_on_line is none)
+}
+
+test "a cell's own line breaks aren't taken for rows that ran together" {
+  expect read("\"Full\nname\"\tAddress\nAda\t\"1 Mill Rd\nAyr\n\nUK\"").run_on_line is none
+}
