@@ -41,6 +41,7 @@ pub fn read(text: Str, has_headers: Bool = true) -> Reading fails Problem {
 
   var lines = split_lines(text)
   line_count = lines.size
+  run_on_line = find_run_on(lines)
   lines.retain(line => used_width(line.cells) > 0)
   first = lines.first() else fail Problem.empty
   if has_headers and lines.size == 1 { fail Problem.no_rows }
@@ -59,6 +60,7 @@ pub fn read(text: Str, has_headers: Bool = true) -> Reading fails Problem {
     sheet: Sheet.of(headers, body.map(line => fit(line, width))) else panic("each row was fitted"),
     blank_rows: line_count - lines.size,
     short_rows: body.count(line => line.cells.size < width),
+    run_on_line,
   }
 }
 
@@ -82,6 +84,15 @@ fn split_lines(text: Str) -> List<Line> fails Problem {
   }
 
   lines
+}
+
+// Two ditto marks read just as the quotes round a cell of several lines do. But then the row has
+// the tabs of more than one.
+fn find_run_on(lines: [Line]) -> Int? {
+  first = try lines.first_where(line => used_width(line.cells) > 0)
+  lines.first_where(line => {
+    line.cells.any(cell => cell.has('\n')) and line.cells.join("\t").count("\t") >= first.cells.size
+  })?.number
 }
 
 // How many cells there are, leaving out the blank ones at the end.

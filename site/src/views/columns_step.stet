@@ -28,6 +28,11 @@ pub view ColumnsStep() {
 view ReadingNotes() {
   live untrimmed = corrections.count_untrimmed(state.pasted.sheet)
 
+  if state.pasted.run_on_line is some(line) {
+    <p class="alert warning" role="alert">
+      "A quotation mark on line {line} may have run several rows into one. If it has, save the sheet as CSV and open that."
+    </p>
+  }
   if state.pasted.blank_rows > 0 {
     <p class="alert">"Left out {state.pasted.blank_rows.with_noun("empty row", "empty rows")}."</p>
   }
