@@ -107,3 +107,8 @@ test "every copied row is read, or she's told why not" (drawn: List<[Copied; 3]>
 test "a cell's own line breaks aren't taken for rows that ran together" {
   expect read("\"Full\nname\"\tAddress\nAda\t\"1 Mill Rd\nAyr\n\nUK\"").run_on_line is none
 }
+
+test "an empty line before the copied cells doesn't get them split at their commas" {
+  sheet = read("\nName\tCity, State, Zip\nSam\tBoston, MA, 02134").sheet
+  expect sheet.rows == [["Sam", "Boston, MA, 02134"]]
+}
