@@ -112,3 +112,25 @@ test "an empty line before the copied cells doesn't get them split at their comm
   sheet = read("\nName\tCity, State, Zip\nSam\tBoston, MA, 02134").sheet
   expect sheet.rows == [["Sam", "Boston, MA, 02134"]]
 }
+
+type Gap = empty_line | spaces | empty_row
+
+test "empty lines before a sheet change nothing, whatever its cells and headers hold" (
+  gaps: List<Gap>,
+  drawn: List<[Awkward; 2]>,
+) {
+  separator: csv.Separator = each('\t', ',', ';', '|')
+  var writer = csv.Writer.for_programs(separator)
+  writer.write_row(["x", each("y", "y, z, w", "y;z;w")])
+  writer.write_row(["1", "2, 3, 4"])
+  for row in drawn { writer.write_row(row.map(at => copy awkward_cells[at])) }
+  text = writer.take_text()
+
+  lead = gaps.map(gap => match gap {
+    :empty_line => Text("\n")
+    :spaces => "  \r\n"
+    :empty_row => "{Char(separator)}\n"
+  })
+
+  expect read(lead.join("") + text).sheet == read(text).sheet
+}
