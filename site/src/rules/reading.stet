@@ -68,13 +68,7 @@ fn split_lines(text: Str) -> List<Line> fails Problem {
   // A text field makes the same change, so a file reads just as its pasted text would.
   plain = text.replace("\r\n", "\n").replace("\r", "\n")
 
-  // A spreadsheet copies its cells with tabs between them, and doesn't quote their commas.
-  separator: csv.Separator = if plain.cut('\n').0.has('\t') {
-    '\t'
-  } else {
-    csv.guess_separator(plain)
-  }
-
+  separator = separator_of(plain)
   leniency = csv.Leniency { quotes: :allow_stray, trim_around_quotes: separator != '\t' }
   repaired = csv.repair(plain, separator, leniency)
 
@@ -84,6 +78,15 @@ fn split_lines(text: Str) -> List<Line> fails Problem {
   }
 
   lines
+}
+
+// A line that has only spaces says nothing about the separator.
+fn separator_of(text: Str) -> csv.Separator {
+  lines = text.lines().filter(line => line.bytes.any(c => c != ' '))
+
+  // A spreadsheet copies its cells with tabs between them, and doesn't quote their commas.
+  if lines.first() is some(first) and first.has('\t') { return '\t' }
+  csv.guess_separator(lines.map(line => Text(line)).join("\n"))
 }
 
 // Two ditto marks read just as the quotes round a cell of several lines do. But then the row has

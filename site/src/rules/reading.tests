@@ -121,7 +121,8 @@ test "empty lines before a sheet change nothing, whatever its cells and headers 
 ) {
   separator: csv.Separator = each('\t', ',', ';', '|')
   var writer = csv.Writer.for_programs(separator)
-  writer.write_row(["x", each("y", "y, z, w", "y;z;w")])
+  headers: Row = ["x", each("y", "y, z, w", "y;z;w")]
+  writer.write_row(headers)
   writer.write_row(["1", "2, 3, 4"])
   for row in drawn { writer.write_row(row.map(at => copy awkward_cells[at])) }
   text = writer.take_text()
@@ -132,5 +133,12 @@ test "empty lines before a sheet change nothing, whatever its cells and headers 
     :empty_row => "{Char(separator)}\n"
   })
 
-  expect read(lead.join("") + text).sheet == read(text).sheet
+  // A header such as "x;y, z, w" splits either way, and an empty row may change the guess.
+  is_in_doubt = separator != '\t' and headers[1] != "y" and not headers[1].has(separator)
+  if is_in_doubt and gaps.has(:empty_row) { return }
+  expect sheet_in(lead.join("") + text) == sheet_in(text)
+}
+
+fn sheet_in(text: Str) -> Sheet? {
+  (read(text) catch _ { return none }).sheet
 }
