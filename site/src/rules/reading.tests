@@ -142,3 +142,8 @@ test "empty lines before a sheet change nothing, whatever its cells and headers 
 fn sheet_in(text: Str) -> Sheet? {
   (read(text) catch _ { return none }).sheet
 }
+
+test "a file with semicolons is read, though its addresses have commas and line breaks" {
+  sheet = read("Name;Address;Price{"\nSam;\"Flat 2, Mill Rd\nAyr\";4,50".repeat(12)}").sheet
+  expect sheet.rows == List.filled(12, ["Sam", "Flat 2, Mill Rd\nAyr", "4,50"])
+}
