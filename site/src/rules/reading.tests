@@ -147,3 +147,16 @@ test "a file with semicolons is read, though its addresses have commas and line 
   sheet = read("Name;Address;Price{"\nSam;\"Flat 2, Mill Rd\nAyr\";4,50".repeat(12)}").sheet
   expect sheet.rows == List.filled(12, ["Sam", "Flat 2, Mill Rd\nAyr", "4,50"])
 }
+
+test "a separator that's only in the cells is never chosen, however many rows have it" {
+  separator: csv.Separator = each('\t', ',', ';', '|')
+  for one in awkward_cells[1..] {
+    for other in awkward_cells {
+      rows: List<Row> = List.filled(12, [copy one, copy other, copy one])
+      var writer = csv.Writer.for_programs(separator)
+      writer.write_row(["x", "y", "z"])
+      for row in rows { writer.write_row(row) }
+      expect sheet_in(writer.take_text())?.rows == rows
+    }
+  }
+}
