@@ -86,7 +86,22 @@ fn separator_of(text: Str) -> csv.Separator {
 
   // A spreadsheet copies its cells with tabs between them, and doesn't quote their commas.
   if lines.first() is some(first) and first.has('\t') { return '\t' }
-  csv.guess_separator(lines.map(line => Text(line)).join("\n"))
+
+  rest = lines.map(line => Text(line)).join("\n")
+  guess = csv.guess_separator(rest)
+  if first_widths(rest, guess).first() != 1 { return guess }
+
+  // The guess took the first line for a title, and may have counted the lines of a cell as rows.
+  separators: List<csv.Separator> = ['\t', ',', ';', '|']
+  separators.first_where(other => first_widths(rest, other) is [one, two] and one == two > 1)
+    else guess
+}
+
+// How many cells the first two rows have, as far as they can be read.
+fn first_widths(text: Str, separator: csv.Separator) -> List<Size> {
+  var reader = csv.reader(text, separator), widths = List<Size>()
+  while widths.size < 2 and (reader.next() catch _ { false }) { widths.push(reader.row.size) }
+  widths
 }
 
 // Two ditto marks read just as the quotes round a cell of several lines do. But then the row has

@@ -160,3 +160,6 @@ test "a separator that's only in the cells is never chosen, however many rows ha
     }
   }
 }
+
+// A title isn't mistaken for the names of two columns.
+expect read("Orders, 2026\na;b;c\n1;2;3\n4;5;6") fails :long_row(2, 3, 1)
