@@ -87,3 +87,12 @@ test "she can make a table that wasn't suggested" {
   expect tab.screen().contains("A table has that key already.")
     and tab.is_disabled("Make the table")
 }
+
+test "the name that she gave the main table isn't taken by a table that she accepts later" {
+  tab = tea_shop()
+  tab.type("Name of order_lines", "orders")
+  tab.press("enter")
+  tab.click("Accept orders")
+  expect tab.value(css(".cards > li:last-child input")) == "orders"
+  expect tab.value(css(".cards > li:first-child header input")) == "orders_2"
+}
