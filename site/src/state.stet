@@ -86,7 +86,7 @@ pub fn decide(take next: Decisions) {
 // A plan's methods give none for a change that can't be made. Returns whether this one was.
 pub fn replan(next: Plan?) -> ignorable Bool {
   if next is some(plan) {
-    decide(Decisions { ..@decisions, plan })
+    decide(@decisions.with_plan(plan))
   } else {
     toasts.show("That would separate the columns of a table's key.", kind: :error)
   }

@@ -79,6 +79,8 @@ pub fn Decisions.with_fixes(self, pasted: Sheet, take fixes: List<Fix>) -> Decis
   next
 }
 
+pub fn Decisions.with_plan(self, take next: Plan) -> Decisions { Decisions { ..self, plan: next } }
+
 // Whether starting over would lose anything.
 pub fn Decisions.has_work(self, sheet: Sheet) -> Bool {
   self != Decisions { ..Decisions.first(sheet, @main_name), step: @step }

@@ -1,5 +1,6 @@
 import ./corrections
-import ./helpers { sheet_of }
+import ./helpers { Column, sheet_of }
+import ./schema { Schema }
 
 // Each can be read in no way, in one, or in two that disagree.
 const samples: List<Text> = [
@@ -45,5 +46,43 @@ test "a fix that leaves no cell in doubt lets its column take the type that now 
     fixed = Decisions.first(pasted, "main").with_fixes(pasted, [Fix { row: 1, column: 0, value }])
     written = corrections.with_fixes(pasted, fixed.fixes, true)
     expect corrections.with_kinds(written, fixed.kinds).kinds[0] == kind
+  }
+}
+
+table Name | text: Str {
+  plain    | "orders"
+  spelled  | "Orders"
+  numbered | "orders_2"
+  reserved | "pg"
+  long     | "a name that is longer than any that a table is allowed to keep"
+}
+
+type Move = add(Name, Column, List<Column>) | remove(Column) | refill(Column, List<Column>)
+
+// Each table's name in the SQL, by its key.
+fn table_names(decisions: Decisions) -> Map<List<Size>, Text> {
+  kinds = decisions.headers.map(_ => Kind.text)
+  schema = Schema.of(decisions.plan, decisions.main_name, decisions.headers, kinds)
+  Map.of(schema.tables, table => (copy table.key, copy table.name))
+}
+
+test "adding, removing or changing a table never renames one that's there" (
+  main_name: Name,
+  moves: List<Move>,
+) {
+  var decisions = Decisions.first(sheet_of("w,x,y,z\n1,2,3,4"), main_name.text)
+  for move in moves {
+    plan = decisions.plan
+    next = match move {
+      :add(name, key, members) => plan.with_group(name.text, [key], members.map(at => Size(at)))
+      :remove(key) => plan.without_group([key])
+      :refill(key, members) => plan.with_members([key], members.map(at => Size(at)))
+    }
+
+    before = table_names(decisions)
+    decisions = decisions.with_plan(next else continue)
+    for key, name in table_names(decisions) {
+      if before.get(key) is some(old_name) { expect name == old_name }
+    }
   }
 }
