@@ -65,6 +65,13 @@ pub fn unused(name: Str, taken: [Text]) -> Text {
   candidate
 }
 
+// The text itself, unless its table's name is taken. A long name is shortened before it's numbered,
+// or `table_name` would cut the number off.
+pub fn unused_table_name(text: Str, taken: [Text]) -> Text {
+  name = table_name(text)
+  if taken.has(name) { unused(table_name(name.first_bytes(max_bytes - 12)), taken) } else { text }
+}
+
 pub fn made_distinct(names: [Text]) -> List<Text> {
   claim result.size == names.size
   claim every later in 0..result.size {

@@ -3,6 +3,7 @@
 import json { Json }
 import ./corrections { Fix }
 import ./kinds { Kind, turns_round }
+import ./names
 import ./plan { Plan }
 import ./sheet { Sheet }
 
@@ -79,7 +80,20 @@ pub fn Decisions.with_fixes(self, pasted: Sheet, take fixes: List<Fix>) -> Decis
   next
 }
 
-pub fn Decisions.with_plan(self, take next: Plan) -> Decisions { Decisions { ..self, plan: next } }
+// A new table gives way if its name is taken, so that the others keep theirs.
+pub fn Decisions.with_plan(self, next: Plan) -> Decisions {
+  var taken =
+    [names.table_name(@main_name)] + @plan.groups.map(group => names.table_name(group.name))
+  var plan = copy next
+  for group in next.groups {
+    if @plan.find(group.key) is not none { continue }
+    name = names.unused_table_name(group.name, taken)
+    plan = plan.with_name(group.key, name) else panic("a name doesn't change what a plan allows")
+    taken.push(names.table_name(name))
+  }
+
+  Decisions { ..self, plan }
+}
 
 // Whether starting over would lose anything.
 pub fn Decisions.has_work(self, sheet: Sheet) -> Bool {
