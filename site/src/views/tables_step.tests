@@ -96,3 +96,12 @@ test "the name that she gave the main table isn't taken by a table that she acce
   expect tab.value(css(".cards > li:last-child input")) == "orders"
   expect tab.value(css(".cards > li:first-child header input")) == "orders_2"
 }
+
+test "she's asked before the name that she gave the main table is lost" {
+  tab = tea_shop()
+  tab.type("Name of order_lines", "sales")
+  tab.press("enter")
+  tab.click(role(:tab, "Paste"))
+  tab.click("Pottery class bookings")
+  expect tab.is_visible("Replace “Tea shop orders”?")
+}
