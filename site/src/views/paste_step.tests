@@ -1,4 +1,5 @@
 import test_tabs { css, open_tab, role }
+import ./helpers { with_sample, with_sheet }
 
 with test_tabs
 
@@ -28,4 +29,35 @@ test "a file that isn't text is refused" {
   tab.add_file("orders.xlsx", "application/zip", [0x50, 0x4b, 0xff, 0xfe])
   tab.drop_files("Your sheet", ["orders.xlsx"])
   expect tab.has_text(role(:alert), "orders.xlsx isn't UTF-8 text.")
+}
+
+test "any one decision is asked about before it's forgotten, but a change of step isn't" {
+  set_time_limit(120s)
+  tab = with_sheet("Item,Qty\n Tea,4")
+  tab.click("Back")
+  fresh = tab.stored(:local, "project") else panic("it was saved")
+  for (before, after, is_work) in [
+    (`"headers":["Item"`, `"headers":["thing"`, true),
+    (`"kinds":[null`, `"kinds":["text"`, true),
+    (`"trims":true`, `"trims":false`, true),
+    (`"fixes":[]`, `"fixes":[{"row":0,"column":0,"value":"Jam"}]`, true),
+    (`"groups":[]`, `"groups":[{"name":"items","key":[0],"members":[1]}]`, true),
+    (`"main_name":"records"`, `"main_name":"stock"`, true),
+    (`"step":"paste"`, `"step":"sql"`, false),
+  ] {
+    expect fresh.contains(before)
+    tab.store(:local, "project", fresh.replace(before, after))
+    tab.click(role(:tab, "Paste"))
+    tab.click("Forget it")
+    expect (after, tab.is_visible("Forget “Pasted sheet”?")) == (after, is_work)
+    if is_work { tab.click("Cancel") }
+  }
+}
+
+test "a sample that's only been looked at is replaced without a question" {
+  tab = with_sample(each("Tea shop orders", "Pottery class bookings"))
+  tab.click("Back")
+  tab.type("Your sheet", "Item,Qty\nTea,4")
+  tab.click("Read the sheet")
+  expect tab.texts(css(".cells th")) == ["Row", "item", "qty"]
 }
