@@ -11,6 +11,7 @@ import ./rules/project { Decisions, Project, Source, Step }
 import ./rules/reading { Reading }
 import ./rules/schema { Schema }
 import ./rules/sheet { Sheet }
+import ./samples/samples { first_main_name }
 
 var history = undo.History<Decisions>.new(max_steps: 200)
 
@@ -29,11 +30,15 @@ pub live pasted = reading.read(@source.text, has_headers: @source.has_headers) c
 
 pub live has_sheet = not @pasted.sheet.rows.is_empty()
 
+live first_decisions = Decisions.first(@pasted.sheet, first_main_name(@source.text))
+
 pub live decisions = if @saved.value.decisions.suit(@pasted.sheet) {
   @saved.value.decisions
 } else {
-  Decisions.first(@pasted.sheet, "records")
+  @first_decisions
 }
+
+pub live has_work = @has_sheet and @decisions.has_work(@first_decisions)
 
 // Each decision has a name of its own, so that a change to one doesn't redo the others' work.
 pub live step = if @has_sheet { @decisions.step } else { Step.paste }
@@ -64,7 +69,8 @@ fn applied(sheet: TypedSheet, chosen: Plan, name: Str, titles: [Text]) -> Dump? 
   Dump.of(sheet, chosen, name, titles) catch _ { return none }
 }
 
-pub fn open(new_source: Source, sheet: Sheet, name: Str) {
+pub fn open(new_source: Source, sheet: Sheet) {
+  name = first_main_name(new_source.text)
   @history.clear()
   @saved.set(Project { source: new_source, decisions: Decisions.first(sheet, name) })
 }

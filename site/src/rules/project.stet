@@ -96,6 +96,4 @@ pub fn Decisions.with_plan(self, next: Plan) -> Decisions {
 }
 
 // Whether starting over would lose anything.
-pub fn Decisions.has_work(self, sheet: Sheet) -> Bool {
-  self != Decisions { ..Decisions.first(sheet, @main_name), step: @step }
-}
+pub fn Decisions.has_work(self, first: Decisions) -> Bool { self != Decisions { ..first, step: @step } }

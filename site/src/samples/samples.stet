@@ -7,3 +7,8 @@ pub table Sample | title: Str               | main_name: Str | text: Str {
   tea_shop       | "Tea shop orders"        | "order_lines"  | tea_shop_csv
   pottery        | "Pottery class bookings" | "bookings"     | pottery_csv
 }
+
+// What a sheet's main table is called until she names it.
+pub fn first_main_name(text: Str) -> Text {
+  Sample.all.first_where(sample => sample.text == text)?.main_name else "records"
+}

@@ -8,8 +8,6 @@ import ../samples/samples { Sample }
 import ../state
 import ./illustration { Illustration }
 
-const default_name = "records"
-
 // These outlast the screen, so that coming back to it doesn't lose what was typed.
 var draft = ""
 var has_headers = true
@@ -88,16 +86,13 @@ view PasteForm() {
 action open_draft() {
   skip if running
 
-  await open(
-    Source { title: "Pasted sheet", text: @draft, has_headers: @has_headers },
-    default_name,
-  )
+  await open(Source { title: "Pasted sheet", text: @draft, has_headers: @has_headers })
 }
 
 action open_sample(sample: Sample) {
   skip if running
 
-  await open(Source { title: sample.title, text: sample.text, has_headers: true }, sample.main_name)
+  await open(Source { title: sample.title, text: sample.text, has_headers: true })
 }
 
 action open_file(file: File) {
@@ -109,17 +104,17 @@ action open_file(file: File) {
     return
   }
 
-  await open(Source { title, text, has_headers: @has_headers }, default_name)
+  await open(Source { title, text, has_headers: @has_headers })
 }
 
-fn open(source: Source, main_name: Str) {
+fn open(source: Source) {
   found = reading.read(source.text, has_headers: source.has_headers) catch refusal {
     @problem = refusal.message()
     return
   }
 
   @problem = none
-  if await may_discard("Replace") { state.open(source, found.sheet, main_name) }
+  if await may_discard("Replace") { state.open(source, found.sheet) }
 }
 
 action forget() {
@@ -129,7 +124,7 @@ action forget() {
 }
 
 fn may_discard(verb: Str) -> Bool {
-  if not state.decisions.has_work(state.pasted.sheet) { return true }
+  if not state.has_work { return true }
   await dialog.confirm(
     "{verb} “{state.source.title}”?",
     detail: "The tables and the corrections that you made for it will be lost.",
