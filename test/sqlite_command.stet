@@ -1,0 +1,33 @@
+// Runs the very command that the page shows for SQLite, on a database that already has tables.
+import exec
+import io
+import ../site/src/rules/corrections
+import ../site/src/rules/dump { Dump }
+import ../site/src/rules/plan { Plan }
+import ../site/src/rules/reading
+import ../site/src/rules/sql { Dialect }
+
+fn shell(folder: Path, line: Str) -> Text {
+  exec.output(exec.any_shell("sh", line), exec.Start { folder }, timeout: 60s)
+}
+
+// Makes a database with `setup`, loads the script, and returns whether anything changed.
+fn is_changed_by(script: Str, setup: Str) -> Bool {
+  io.with_temp_folder(folder => {
+    io.save("{folder}/setup.sql", setup)
+    io.save("{folder}/tables.sql", script)
+    before = shell(folder, "sqlite3 -bail my.db < setup.sql && sqlite3 my.db .dump")
+    before != shell(folder, "{Dialect.sqlite.load_command} 2> errors.txt; sqlite3 my.db .dump")
+  })
+}
+
+fn check_own_customers() {
+  sheet = reading.read("Customer,Zip,Item\nAda,02134,tea").sheet
+  plan = Plan(3).with_group("customers", [0], [1]) else panic("the group was refused")
+  finished =
+    Dump.of(corrections.with_kinds(sheet, [none, none, none]), plan, "orders", sheet.headers)
+  hers = "CREATE TABLE customers (customer, zip); INSERT INTO customers VALUES ('Bob', '10001');"
+  if is_changed_by(sql.script(finished, :sqlite), hers) { panic("half of the script was loaded") }
+}
+
+fn main() { check_own_customers() }
