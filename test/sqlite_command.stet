@@ -6,6 +6,9 @@ import ../site/src/rules/dump { Dump }
 import ../site/src/rules/plan { Plan }
 import ../site/src/rules/reading
 import ../site/src/rules/sql { Dialect }
+import ./drawn
+
+const case_count = 40
 
 fn shell(folder: Path, line: Str) -> Text {
   exec.output(exec.any_shell("sh", line), exec.Start { folder }, timeout: 60s)
@@ -30,4 +33,18 @@ fn check_own_customers() {
   if is_changed_by(sql.script(finished, :sqlite), hers) { panic("half of the script was loaded") }
 }
 
-fn main() { check_own_customers() }
+// A script loads beside her other tables, and changes nothing if any of its names is taken.
+fn check_drawn(seed: Int) {
+  (design, script) = drawn.draw(seed).written(:sqlite)
+  if not is_changed_by(script, "CREATE TABLE hers (x);") { panic("seed {seed} didn't load") }
+  for table in design.tables {
+    if is_changed_by(script, "CREATE TABLE \"{table.name}\" (x);") {
+      panic("with seed {seed}, part of the script was loaded beside {table.name}")
+    }
+  }
+}
+
+fn main() {
+  for seed in 0..case_count { check_drawn(seed) }
+  check_own_customers()
+}
