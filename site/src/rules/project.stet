@@ -96,4 +96,6 @@ pub fn Decisions.with_plan(self, next: Plan) -> Decisions {
 }
 
 // Whether starting over would lose anything.
-pub fn Decisions.has_work(self, first: Decisions) -> Bool { self != Decisions { ..first, step: @step } }
+pub fn Decisions.has_work(self, first: Decisions) -> Bool {
+  self != Decisions { ..first, step: @step }
+}

@@ -11,9 +11,10 @@ const rows_per_insert = 500
 // Postgres may refuse to index a key of much more than this.
 const max_key_bytes = 2600
 
+// Without -bail, sqlite3 goes on after an error, and commits whatever else it could load.
 pub table Dialect | label: Str   | load_command: Str {
   postgres        | "PostgreSQL" | "psql -f tables.sql my_database"
-  sqlite          | "SQLite"     | "sqlite3 my.db < tables.sql"
+  sqlite          | "SQLite"     | "sqlite3 -bail my.db < tables.sql"
 }
 
 pub Dialect is Json
