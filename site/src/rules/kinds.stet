@@ -72,13 +72,15 @@ pub spec fn is_faithful(written: Str, kind: Kind, plain: Str) -> Bool {
     and if has_leading_zero(written) { kind == :text or may_lose_zeros(kind) }
 }
 
-// Her choice of a decimal mark, or of an order for dates, isn't swapped for the other.
+// Her choice of a decimal mark, or of an order for dates, isn't swapped for the other. Nor is text
+// respelled, which would make one code of 1.1 and 1.10.
 pub spec fn heeds(kind: Kind, chosen: Kind?) -> Bool {
   match chosen {
     some(:integer | :decimal) => kind != :decimal_comma
     some(:decimal_comma) => kind != :integer and kind != :decimal
     some(:date_day_first) => kind != :date_month_first
     some(:date_month_first) => kind != :date_day_first
+    some(:text) => kind == :text
     else => true
   }
 }
