@@ -1,5 +1,5 @@
 import test_tabs { BrowserTab, css, role }
-import ./helpers { shown_cells, with_sample, with_sheet }
+import ./helpers { edit_cell, make_table, shown_cells, shown_column, with_sample, with_sheet }
 
 with test_tabs
 
@@ -119,4 +119,61 @@ test "keeping 1.200 doesn't make it, and the other rows, a thousand times as muc
   tab.click(role(:tab, "Columns"))
   tab.type("Type of Kg", "Decimal, with a comma")
   expect shown_cells(tab)[4..8] == ["tea", "1.200", "jam", "3.400"]
+}
+
+const moving_house = """
+  Customer,Zip,City,Item
+  Ada,02134,Boston,tea
+  Ada,02134,Boston,cup
+  Ada,02134,Boston,pot
+  Ada,02134,Boston,tray
+  Ada,02139,Cambridge,jug
+  Bo,02139,Cambridge,tea
+  Bo,02139,Cambridge,cup
+  Cy,05401,Burlington,tea
+  Cy,05401,Burlington,pot
+  Cy,05401,Burlingon,jug
+  """
+
+fn with_zips_in_customers(sheet: Str) -> BrowserTab {
+  tab = with_sheet(sheet)
+  make_table(tab, "customer", ["zip", "city"])
+  make_table(tab, "zip", ["city"])
+  tab.click("Check every row")
+  tab
+}
+
+fn expect_ada_in_cambridge(tab: BrowserTab) {
+  expect shown_column(tab, 2) == List.filled(7, Text("02139")) + List.filled(3, Text("05401"))
+  expect shown_column(tab, 3)
+    == List.filled(7, Text("Cambridge")) + List.filled(3, Text("Burlington"))
+  expect tab.is_visible("9 cells corrected")
+  expect tab.texts(css("[aria-label='The sheet'] tr:has(.fixed) .row-number"))
+    == ["1", "2", "3", "4", "10"]
+}
+
+test "moving one customer doesn't change another's city" {
+  tab = with_zips_in_customers(moving_house)
+  for button in ["Keep 02139", "Go with the majority"] { tab.click(button) }
+  expect_ada_in_cambridge(tab)
+}
+
+test "rows that were moved by hand have no vote after a reload, but their version can be kept" {
+  tab = with_zips_in_customers(moving_house)
+  for row in 1..=4 { edit_cell(tab, row, "zip", "02139") }
+  tab.reload()
+  expect tab.texts(css(".no-vote")) == ["No vote for rows 1, 2, 3, 4, whose key was changed."]
+  tab.click("Go with the majority")
+  expect_ada_in_cambridge(tab)
+
+  for button in ["Undo", "Keep Boston"] { tab.click(button) }
+  expect shown_column(tab, 3)[..7] == List.filled(7, Text("Boston"))
+}
+
+test "rows that the majority moves have no vote in the same press" {
+  rows = "Ada,02139,Cambridge{"\nAda,02139,".repeat(2)}{"\nAda,02134,Boston".repeat(2)}"
+  tab = with_zips_in_customers("Customer,Zip,City\n{rows}")
+  tab.click("Go with the majority")
+  expect shown_column(tab, 2) == List.filled(5, Text("02139"))
+  expect shown_column(tab, 3) == List.filled(5, Text("Cambridge"))
 }

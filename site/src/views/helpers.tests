@@ -1,5 +1,5 @@
 // Steps that the tests of several screens share.
-import test_tabs { BrowserTab, css, open_tab }
+import test_tabs { BrowserTab, css, open_tab, role }
 
 pub fn with_sheet(text: Str) -> BrowserTab {
   tab = open_tab("/")
@@ -15,3 +15,29 @@ pub fn with_sample(title: Str) -> BrowserTab {
 }
 
 pub fn shown_cells(tab: BrowserTab) -> List<Text> { tab.texts(css(".cells .value")) }
+
+pub fn pick_column(tab: BrowserTab, field: Str, column: Str) {
+  tab.type(field, column)
+  tab.click(role(:option, column))
+}
+
+pub fn make_table(tab: BrowserTab, key: Str, members: List<Text>) {
+  tab.click(role(:tab, "Tables"))
+  tab.click("Make your own")
+  pick_column(tab, "Key", key)
+  tab.press("tab")
+  for member in members { pick_column(tab, "Other columns", member) }
+  tab.press("tab")
+  tab.click("Make the table")
+}
+
+pub fn edit_cell(tab: BrowserTab, row: Int, column: Str, value: Str) {
+  tab.click(css("[aria-label='The sheet'] [aria-label='Edit row {row}']"))
+  tab.type(column, value)
+  tab.click("Save")
+}
+
+// One column of the corrected sheet, counting from 1.
+pub fn shown_column(tab: BrowserTab, column: Int) -> List<Text> {
+  tab.texts(css("[aria-label='The sheet'] td:nth-child({column + 1}) .value"))
+}

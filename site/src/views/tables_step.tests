@@ -1,5 +1,5 @@
 import test_tabs { BrowserTab, css, role }
-import ./helpers { with_sample, with_sheet }
+import ./helpers { pick_column, with_sample, with_sheet }
 
 with test_tabs
 
@@ -7,11 +7,6 @@ fn tea_shop() -> BrowserTab {
   tab = with_sample("Tea shop orders")
   tab.click("Find the tables")
   tab
-}
-
-fn pick_column(tab: BrowserTab, field: Str, column: Str) {
-  tab.type(field, column)
-  tab.click(role(:option, column))
 }
 
 // A chip's text ends with its button.
