@@ -6,7 +6,7 @@ import random
 import ../site/src/rules/corrections
 import ../site/src/rules/discovery
 import ../site/src/rules/dump { Dump }
-import ../site/src/rules/exceptions
+import ../site/src/rules/exceptions { Stages }
 import ../site/src/rules/kinds { Kind }
 import ../site/src/rules/plan { Plan }
 import ../site/src/rules/reading
@@ -51,10 +51,15 @@ fn accept_suggestions(sheet: Sheet, kinds: [Kind]) -> Plan {
   plan
 }
 
+fn stages(pasted: Sheet, fixed: Sheet) -> Stages {
+  Stages { pasted, written: fixed, corrected: fixed, kinds: pasted.headers.map(_ => Kind.text) }
+}
+
 // Follows the majority, and empties what has no key.
 fn settle(take sheet: Sheet, plan: Plan) -> Sheet {
-  var settled = corrections.with_fixes(sheet, exceptions.follow_majority(sheet, sheet, plan), false)
-  while exceptions.find_all(settled, plan).first() is some(it) {
+  majority = exceptions.follow_majority(stages(sheet, sheet), plan)
+  var settled = corrections.with_fixes(sheet, majority, false)
+  while exceptions.find_all(stages(sheet, settled), plan).first() is some(it) {
     blanks = it.columns.map(_ => Text(""))
     fixes = exceptions.fill(
       it.rows(),

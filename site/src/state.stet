@@ -5,7 +5,7 @@ import widgets/toasts
 import ./rules/corrections { Fix, TypedSheet }
 import ./rules/discovery
 import ./rules/dump { Dump }
-import ./rules/exceptions
+import ./rules/exceptions { Stages }
 import ./rules/plan { Plan }
 import ./rules/project { Decisions, Project, Source, Step }
 import ./rules/reading { Reading }
@@ -54,13 +54,21 @@ pub live written = corrections.with_fixes(@pasted.sheet, @fixes, @trims)
 live typed = corrections.with_kinds(@written, @chosen_kinds)
 pub live corrected = @typed.sheet
 pub live kinds = @typed.kinds
+
+pub live stages = Stages {
+  pasted: @pasted.sheet,
+  written: @written,
+  corrected: @corrected,
+  kinds: @kinds,
+}
+
 pub live changes = corrections.changes(@pasted.sheet, @fixes)
 
 pub live design = Schema.of(@plan, @main_name, @headers, @kinds)
 pub live column_names = @design.column_names
 
 pub live suggestions = discovery.suggest(@corrected, @column_names, @kinds)
-pub live unsettled = exceptions.find_all(@corrected, @plan)
+pub live unsettled = exceptions.find_all(@stages, @plan)
 
 // It's none while any row contradicts the plan. All the SQL comes from this.
 pub live finished = applied(@typed, @plan, @main_name, @headers)

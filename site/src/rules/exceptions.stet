@@ -2,8 +2,12 @@
 // answers into fixes.
 import ./contradictions { contradicting_rows, is_missing }
 import ./corrections { Fix, with_fixes }
+import ./kinds { Kind }
 import ./plan { Group, Plan }
 import ./sheet { Row, Sheet, pick }
+
+// The sheet as it was pasted, with her fixes, and with its columns also respelled as `kinds`.
+pub data Stages { pasted: Sheet, written: Sheet, corrected: Sheet, kinds: List<Kind> }
 
 // What some rows say, in the columns that are in question.
 pub data Version { values: Row, rows: List<Size> }
@@ -58,16 +62,16 @@ pub fn Exception.odd_rows(self) -> List<Size> {
 pub fn Exception.id(self) -> Text { "{@group.color}:{@rows().min() else 0}" }
 
 // Outer tables come first, since settling an order's customer changes what's known of customers.
-pub fn find_all(sheet: Sheet, plan: Plan) -> List<Exception> {
-  plan.groups.reversed().flat_map(group => find_for(sheet, plan, group.key))
+pub fn find_all(stages: Stages, plan: Plan) -> List<Exception> {
+  plan.groups.reversed().flat_map(group => find_for(stages, plan, group.key))
 }
 
 // The exceptions to the one group that has this key.
-pub fn find_for(sheet: Sheet, plan: Plan, key: [Size]) -> List<Exception> {
-  require plan.width == sheet.headers.size
+pub fn find_for(stages: Stages, plan: Plan, key: [Size]) -> List<Exception> {
+  require plan.width == stages.corrected.headers.size
 
   group = plan.groups[plan.find(key) else return []]
-  gather(sheet, group, contradicting_rows(sheet, group))
+  gather(stages.corrected, group, contradicting_rows(stages.corrected, group))
 }
 
 // How many rows a group's table has, once its exceptions are settled.
@@ -149,13 +153,14 @@ pub fn Exception.allowed_in(self, plan: Plan) -> Plan? {
 }
 
 // Settles each exception that has a majority. Ties are left for a person.
-pub fn follow_majority(sheet: Sheet, written: Sheet, plan: Plan) -> List<Fix> {
-  var fixes = List<Fix>(), settled = copy sheet, rewritten = copy written
+pub fn follow_majority(stages: Stages, plan: Plan) -> List<Fix> {
+  var fixes = List<Fix>(), settled = copy stages
   for group in reverse plan.groups {
     clear = find_for(settled, plan, group.key).filter(it => it.has_majority())
-    new_fixes = clear.flat_map(it => it.keep(it.versions[0], rewritten))
-    settled = with_fixes(settled, clear.flat_map(it => it.keep(it.versions[0], settled)), false)
-    rewritten = with_fixes(rewritten, new_fixes, false)
+    new_fixes = clear.flat_map(it => it.keep(it.versions[0], settled.written))
+    respelled = clear.flat_map(it => it.keep(it.versions[0], settled.corrected))
+    settled.written = with_fixes(settled.written, new_fixes, false)
+    settled.corrected = with_fixes(settled.corrected, respelled, false)
     fixes.append(new_fixes)
   }
 

@@ -1,4 +1,5 @@
-import ./helpers { Value, Wish, generated_plan, generated_sheet, plan_of, sheet_of }
+import ./corrections { with_kinds }
+import ./helpers { Column, Value, Wish, generated_plan, generated_sheet, plan_of, sheet_of }
 import ./split { split }
 
 const orders = """
@@ -14,8 +15,15 @@ const orders = """
 
 fn customers() -> Plan { plan_of(4, [([0], [1, 2, 3])]) }
 
+// A sheet after some fixes, as the page has it.
+fn staged(pasted: Sheet, fixes: List<Fix> = [], trims: Bool = true) -> Stages {
+  written = with_fixes(pasted, fixes, trims)
+  typed = with_kinds(written, List.filled(pasted.width(), none))
+  Stages { pasted, written, corrected: typed.sheet, kinds: typed.kinds }
+}
+
 test "columns that differ together are one question, with the commonest version first" {
-  [ada, keyless, cy] = find_all(sheet_of(orders), customers()) else panic("there are three")
+  [ada, keyless, cy] = find_all(staged(sheet_of(orders)), customers()) else panic("there are three")
   expect ada.key == ["Ada"] and ada.columns == [2, 3]
   expect ada.versions == [
     Version { values: ["Mill Rd", "02134"], rows: [1, 3] },
@@ -27,7 +35,7 @@ test "columns that differ together are one question, with the commonest version 
 
 test "the rarer version can be kept" {
   sheet = sheet_of(orders)
-  ada = find_all(sheet, customers())[0]
+  ada = find_all(staged(sheet), customers())[0]
   fixed = with_fixes(sheet, ada.keep(ada.versions[1], sheet), false)
   expect fixed.column(2)[..4] == ["New Rd", "New Rd", "High St", "New Rd"]
   expect fixed.column(3)[..4] == ["02139", "02139", "10001", "02139"]
@@ -35,22 +43,22 @@ test "the rarer version can be kept" {
 
 test "a missing key is only proposed if there's no doubt about it" {
   sheet = sheet_of(orders)
-  expect find_all(sheet, customers())[1].twin(sheet) == 2
+  expect find_all(staged(sheet), customers())[1].twin(sheet) == 2
 
   doubtful = sheet_of("{orders}\nDi,222,High St,10001")
-  expect find_all(doubtful, customers())[1].twin(doubtful) is none
+  expect find_all(staged(doubtful), customers())[1].twin(doubtful) is none
 }
 
 test "the majority leaves ties and missing keys alone" {
   sheet = sheet_of(orders)
-  expect follow_majority(sheet, sheet, customers())
+  expect follow_majority(staged(sheet), customers())
     == [Fix { row: 0, column: 2, value: "Mill Rd" }, Fix { row: 0, column: 3, value: "02134" }]
 }
 
 test "the majority settles an outer table before it judges an inner one" {
   sheet = sheet_of("customer,zip,city\nAda,1,Ayr\nAda,1,Ayr\nAda,2,Ayr\nBob,2,Ely\nBob,2,Ely")
   plan = plan_of(3, [([0], [1, 2]), ([1], [2])])
-  expect follow_majority(sheet, sheet, plan) == [Fix { row: 2, column: 1, value: "1" }]
+  expect follow_majority(staged(sheet), plan) == [Fix { row: 2, column: 1, value: "1" }]
 }
 
 test "answering every question always allows the split" (
@@ -60,7 +68,7 @@ test "answering every question always allows the split" (
   plan = generated_plan(wishes)
   var sheet = generated_sheet(rows)
   for _ in 0..=rows.size * plan.groups.size {
-    exception = find_all(sheet, plan).first() else break
+    exception = find_all(staged(sheet), plan).first() else break
     expect split(sheet, plan) fails _
     fixes = if exception.is_keyless() {
       fill(exception.rows(), exception.columns, ["", "", "", ""])
@@ -76,25 +84,25 @@ test "answering every question always allows the split" (
 
 test "a value that was typed once outvotes any number of empty cells" {
   sheet = sheet_of("customer,street\nAda,\nAda,Mill Rd\nAda,")
-  expect follow_majority(sheet, sheet, plan_of(2, [([0], [1])])) == fill([0, 2], [1], ["Mill Rd"])
+  expect follow_majority(staged(sheet), plan_of(2, [([0], [1])])) == fill([0, 2], [1], ["Mill Rd"])
 }
 
 test "the majority never empties a cell" (rows: List<[Value; 4]>, wishes: List<Wish>) {
   sheet = generated_sheet(rows)
-  expect follow_majority(sheet, sheet, generated_plan(wishes)).all(fix => not fix.value.is_empty())
+  expect follow_majority(staged(sheet), generated_plan(wishes)).all(fix => not fix.value.is_empty())
 }
 
 test "the majority's value is copied as it was written, so its column keeps to one style" {
   written = sheet_of("item,price\ntea,\"1,5\"\ntea,\"1,5\"\ntea,\"2,5\"")
-  corrected = sheet_of("item,price\ntea,1.5\ntea,1.5\ntea,2.5")
-  expect follow_majority(corrected, written, plan_of(2, [([0], [1])])) == fill([2], [1], ["1,5"])
+  expect staged(written).corrected.column(1) == ["1.5", "1.5", "2.5"]
+  expect follow_majority(staged(written), plan_of(2, [([0], [1])])) == fill([2], [1], ["1,5"])
 }
 
 test "the majority leaves a street alone that as many rows have, with whatever phones" {
   more = each("", "\nAda,High St,4")
   sheet =
     sheet_of("who,street,phone\nAda,Mill Rd,1\nAda,Mill Rd,1\nAda,High St,2\nAda,High St,3{more}")
-  expect follow_majority(sheet, sheet, plan_of(3, [([0], [1, 2])])) == []
+  expect follow_majority(staged(sheet), plan_of(3, [([0], [1, 2])])) == []
 }
 
 // The rows that have the same key as this one, which is in their first column.
@@ -104,7 +112,7 @@ test "the majority only replaces a value with one that more of its key's rows ha
   rows: List<[Value; 4]>,
 ) {
   sheet = generated_sheet(rows)
-  for fix in follow_majority(sheet, sheet, plan_of(4, [([0], [1, 2, 3])])) {
+  for fix in follow_majority(staged(sheet), plan_of(4, [([0], [1, 2, 3])])) {
     votes = namesakes(sheet, sheet.rows[fix.row]).map(row => copy row[fix.column])
     replaced = sheet.rows[fix.row][fix.column]
     against = if replaced.is_empty() { 0 } else { votes.count(vote => vote == replaced) }
@@ -116,6 +124,90 @@ test "a full version that most of a key's rows have always wins" (others: List<[
   winner: [Value; 4] = [:a, :a, :b, :a]
   losers: List<[Value; 4]> = others.map(it => [Value.a, it[0], it[1], it[2]])
   sheet = generated_sheet(losers + List.filled(losers.size + 1, winner))
-  fixes = follow_majority(sheet, sheet, plan_of(4, [([0], [1, 2, 3])]))
+  fixes = follow_majority(staged(sheet), plan_of(4, [([0], [1, 2, 3])]))
   expect with_fixes(sheet, fixes, false).rows.all(row => row == ["a", "a", "b", "a"])
+}
+
+// A row as it was pasted, and perhaps one of its cells as she changed it.
+data Edited { cells: [Value; 4], change: (Column, Value)? }
+
+fn edited_stages(rows: [Edited]) -> Stages {
+  var fixes = List<Fix>()
+  for row, edited in rows {
+    (column, value) = edited.change else continue
+    fixes.push(Fix { row, column, value: if value == :blank { "" } else { value.name } })
+  }
+
+  staged(generated_sheet(rows.map(row => row.cells)), fixes: fixes)
+}
+
+test "the majority only writes what wins among the rows that were pasted with the key" (
+  rows: List<Edited>,
+  wishes: List<Wish>,
+) {
+  stages = edited_stages(rows)
+  nested = plan_of(4, [([0], [1, 2]), ([1], [2])])
+  for plan in [nested, plan_of(4, [([0, 1], [2])]), generated_plan(wishes)] {
+    fixes = follow_majority(stages, plan)
+    after = with_fixes(stages.written, fixes, false)
+    for fix in fixes {
+      group = plan.groups.first_where(it => it.members.has(fix.column)) else panic("it's a member")
+      key = pick(after.rows[fix.row], group.key)
+      var votes = List<Text>()
+      for at, row in stages.written.rows {
+        is_voter = [stages.pasted, after].all(sheet => pick(sheet.rows[at], group.key) == key)
+        if is_voter and row[fix.column] != "" { votes.push(row[fix.column]) }
+      }
+
+      expect votes.count(vote => vote == fix.value) > votes.count(vote => vote != fix.value)
+    }
+  }
+}
+
+test "no number of rows that were moved to a key keeps its own row from winning" (
+  others: List<[Value; 4]>,
+) {
+  pasted = generated_sheet(others.map(it => [Value.b, it[1], it[2], it[3]]) + [[Value.a; 4]])
+  stages = staged(pasted, fixes: fill(List.filled_by(others.size, at => Size(at)), [0], ["a"]))
+  fixes = follow_majority(stages, plan_of(4, [([0], [1, 2, 3])]))
+  expect with_fixes(stages.written, fixes, false).rows.all(row => row == ["a", "a", "a", "a"])
+}
+
+// Two rows that say Ayr are given the key of a row that says Ely, by way of another key.
+fn winner(pasted_key: Str, key: Str, trims: Bool) -> Text {
+  pasted = sheet_of("key\tcity\n{pasted_key}\tAyr\n{pasted_key}\tAyr\n{key}\tEly")
+  fixes = fill([0, 1], [0], ["elsewhere"]) + fill([0, 1], [0], [Text(key)])
+  copy follow_majority(
+    staged(pasted, fixes: fixes, trims: trims),
+    plan_of(2, [([0], [1])]),
+  )[0].value
+}
+
+test "a key that's put back, trimmed or respelled keeps its vote, and any other loses it" {
+  trims = each(true, false)
+  for (pasted_key, key) in [
+    ("Ada", "Ada"),
+    (" Ada ", "Ada"),
+    ("$1,200", "1200"),
+    ("5.0", "5"),
+    ("5", "5.00"),
+    ("2,5", "2,50 €"),
+    ("13/1/2026", "2026-01-13"),
+    ("2026-01-13", "1/13/2026"),
+    ("2026-01-13T09:30", "2026-01-13 09:30:00"),
+  ] {
+    expect (pasted_key, winner(pasted_key, key, trims)) == (pasted_key, "Ayr")
+  }
+
+  for (pasted_key, key) in [
+    ("Ada", "ada"),
+    ("", "Ada"),
+    ("007", "7"),
+    ("50", "5"),
+    ("n/a", "5"),
+    ("v1.10", "v1.1"),
+    ("13/1/2026", "2026-01-14"),
+  ] {
+    expect (pasted_key, winner(pasted_key, key, trims)) == (pasted_key, "Ely")
+  }
 }

@@ -67,7 +67,7 @@ pub view ExceptionsStep() {
 }
 
 fn follow_majority() {
-  state.fix(exceptions.follow_majority(state.corrected, state.written, state.plan))
+  state.fix(exceptions.follow_majority(state.stages, state.plan))
 }
 
 // Every cell that no longer has what was pasted, each of which can be put back.

@@ -71,7 +71,7 @@ pub view MainCard(table: Table) {
 // How well the sheet bears out one of a plan's groups.
 pub view Evidence(plan: Plan, table_key: [Size]) {
   live keys = exceptions.count_keys(state.corrected, table_key)
-  live count = exceptions.find_for(state.corrected, plan, table_key).size
+  live count = exceptions.find_for(state.stages, plan, table_key).size
 
   <p class="evidence">
     if @count == 0 {
