@@ -1,29 +1,51 @@
 // Gathers the rows that contradict a plan into questions that a person can answer, and turns the
 // answers into fixes.
+import unicode
 import ./contradictions { contradicting_rows, is_missing }
 import ./corrections { Fix, with_fixes }
-import ./kinds { Kind }
+import ./kinds { Kind, type_column }
 import ./plan { Group, Plan }
 import ./sheet { Row, Sheet, pick }
 
 // The sheet as it was pasted, with her fixes, and with its columns also respelled as `kinds`.
 pub data Stages { pasted: Sheet, written: Sheet, corrected: Sheet, kinds: List<Kind> }
 
-// What some rows say, in the columns that are in question.
-pub data Version { values: Row, rows: List<Size> }
+// Whether a row's key is no longer the one that was pasted. Trimming and respelling aren't changes.
+fn Stages.has_moved(self, row: Size, key: [Size]) -> Bool {
+  key.any(column => {
+    pasted = unicode.trim(@pasted.rows[row][column])
+    written = unicode.trim(@written.rows[row][column])
+    if pasted == written { return false }
 
-// One key whose rows disagree in `columns`. The fullest version is first, and then the commonest.
-// If the key is missing, there's one version, and `columns` are those that have a value anyway.
+    respelled = type_column([pasted, written], @kinds[column]).cells
+    respelled[0] != respelled[1]
+  })
+}
+
+// What some rows say, in the columns that are in question. Those of them that were `moved` to this
+// key have no vote, since what they say was about the key that they had.
+pub data Version { values: Row, rows: List<Size>, moved: List<Size> = [] }
+
+fn Version.votes(self) -> Int { @rows.size - @moved.size }
+
+// One key whose rows disagree in `columns`. The fullest version is first, and then the one with
+// the most votes. If the key is missing, there's one version, and `columns` are those that have a
+// value anyway.
 pub data Exception { group: Group, key: Row, columns: List<Size>, versions: List<Version> }
 
 pub fn Exception.is_keyless(self) -> Bool { is_missing(@key) }
 
 pub fn Exception.rows(self) -> List<Size> { @versions.flat_map(version => copy version.rows) }
 
+pub fn Exception.moved_rows(self) -> List<Size> {
+  @versions.flat_map(version => copy version.moved)
+}
+
 // Whether the first version beats all the others. Empty cells have no vote, or an address that was
 // typed once and left blank on a customer's other rows would be erased.
 pub fn Exception.has_majority(self) -> Bool {
   @versions.size > 1
+    and @versions[0].votes() > 0
     and @versions[1..].all(other => @versions[0].beats(other))
     and @wins_each_column()
 }
@@ -33,7 +55,7 @@ fn Exception.wins_each_column(self) -> Bool {
   for at, leading in @versions[0].values {
     var votes = Map<Text, Int>()
     for version in @versions {
-      votes.get_or_insert(version.values[at], 0) += version.rows.size
+      votes.get_or_insert(version.values[at], 0) += version.votes()
     }
 
     if votes.any((value, count) => value != leading and value != "" and count >= votes[leading]) {
@@ -47,7 +69,7 @@ fn Exception.wins_each_column(self) -> Bool {
 fn Version.beats(self, other: Version) -> Bool {
   for at, value in other.values {
     if value.is_empty() or value == @values[at] { continue }
-    if @values[at].is_empty() or @rows.size <= other.rows.size { return false }
+    if @values[at].is_empty() or @votes() <= other.votes() { return false }
   }
 
   true
@@ -71,7 +93,7 @@ pub fn find_for(stages: Stages, plan: Plan, key: [Size]) -> List<Exception> {
   require plan.width == stages.corrected.headers.size
 
   group = plan.groups[plan.find(key) else return []]
-  gather(stages.corrected, group, contradicting_rows(stages.corrected, group))
+  gather(stages, group, contradicting_rows(stages.corrected, group))
 }
 
 // How many rows a group's table has, once its exceptions are settled.
@@ -79,17 +101,20 @@ pub fn count_keys(sheet: Sheet, key: [Size]) -> Int {
   Set.of(sheet.rows.map(row => pick(row, key)).filter(cells => not is_missing(cells))).size
 }
 
-fn gather(sheet: Sheet, group: Group, rows: [Size]) -> List<Exception> {
+fn gather(stages: Stages, group: Group, rows: [Size]) -> List<Exception> {
+  sheet = stages.corrected
+
   // Rows with no key have nothing in common, unless they say exactly the same.
   by_key = rows.group_by(at => {
     key = pick(sheet.rows[at], group.key)
     if is_missing(key) { pick(sheet.rows[at], group.columns()) } else { key }
   })
 
-  by_key.map((_, same_key) => describe(sheet, group, same_key))
+  by_key.map((_, same_key) => describe(stages, group, same_key))
 }
 
-fn describe(sheet: Sheet, group: Group, rows: [Size]) -> Exception {
+fn describe(stages: Stages, group: Group, rows: [Size]) -> Exception {
+  sheet = stages.corrected
   first = sheet.rows[rows[0]]
   key = pick(first, group.key)
   columns = group.members.filter(column => {
@@ -99,8 +124,12 @@ fn describe(sheet: Sheet, group: Group, rows: [Size]) -> Exception {
 
   versions = rows
     .group_by(at => pick(sheet.rows[at], columns))
-    .map((values, same) => Version { values, rows: same })
-    .sorted_by(version => (version.values.count(value => value.is_empty()), -version.rows.size))
+    .map((values, same) => Version {
+      values,
+      rows: same,
+      moved: same.filter(at => stages.has_moved(at, group.key)),
+    })
+    .sorted_by(version => (version.values.count(value => value.is_empty()), -version.votes()))
   Exception { group, key, columns, versions }
 }
 
@@ -152,7 +181,8 @@ pub fn Exception.allowed_in(self, plan: Plan) -> Plan? {
   if rest.is_empty() { plan.without_group(@group.key) } else { plan.with_members(@group.key, rest) }
 }
 
-// Settles each exception that has a majority. Ties are left for a person.
+// Settles each exception that has a majority, and leaves the rest for a person. A row that an outer
+// table's majority gives another key has no vote in the inner one.
 pub fn follow_majority(stages: Stages, plan: Plan) -> List<Fix> {
   var fixes = List<Fix>(), settled = copy stages
   for group in reverse plan.groups {

@@ -57,12 +57,16 @@ view Disagreement(exception: Exception, on.ask: Question) {
 
   versions = exception.versions
   shown = if @shows_all { versions.size } else { min(versions.size, versions_shown) }
+  moved = exception.moved_rows()
 
   <h2>
     <strong>{exception.key.join(" + ")}</strong>
     " has {versions.size.with_commas()} versions of "
     <ColumnList columns={exception.columns}/>
   </h2>
+  if not moved.is_empty() {
+    <p class="no-vote muted">"No vote for {row_numbers(moved)}, whose key was changed."</p>
+  }
   for version in versions[..shown] key version.rows[0] {
     <VersionLine version={version}>
       <button

@@ -177,3 +177,11 @@ test "rows that the majority moves have no vote in the same press" {
   expect shown_column(tab, 2) == List.filled(5, Text("02139"))
   expect shown_column(tab, 3) == List.filled(5, Text("Cambridge"))
 }
+
+test "putting a row's key back restores its vote" {
+  tab = with_zips_in_customers(moving_house)
+  edit_cell(tab, 10, "zip", "02139")
+  expect tab.texts(css(".no-vote")) == ["No vote for row 10, whose key was changed."]
+  tab.click("Put back row 10, zip")
+  expect tab.count(css(".no-vote")) == 0 and questions(tab).has("05401 has 2 versions of city")
+}
