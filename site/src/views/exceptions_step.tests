@@ -185,3 +185,20 @@ test "putting a row's key back restores its vote" {
   tab.click("Put back row 10, zip")
   expect tab.count(css(".no-vote")) == 0 and questions(tab).has("05401 has 2 versions of city")
 }
+
+test "two rows of seven aren't a majority, and nor are two of four" {
+  skus: List<(Text, Text)> = [
+    ("A", "4,4,5,6,7,8,9"), ("B", "4,4,5,6"), ("C", "4,4,4,5,6"), ("D", "4,,"),
+  ]
+  rows = skus.flat_map(((sku, prices)) => prices.split(',').list().map(price => "{sku},{price}"))
+  tab = with_sheet("SKU,Price\n{rows.join("\n")}")
+  make_table(tab, "sku", ["price"])
+  tab.click("Check every row")
+  expect tab.is_visible("Settles 2. Empty cells have no vote.")
+
+  tab.click("Go with the majority")
+  expect corrections(tab) == ["5 → 4", "6 → 4", "(empty) → 4", "(empty) → 4"]
+  expect tab.is_visible("4 cells corrected")
+  expect questions(tab) == ["A has 6 versions of price", "B has 3 versions of price"]
+  expect tab.is_disabled("Apply the split")
+}
