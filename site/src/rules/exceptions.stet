@@ -41,9 +41,24 @@ pub fn Exception.moved_rows(self) -> List<Size> {
   @versions.flat_map(version => copy version.moved)
 }
 
+// The votes that are cast in one of the columns in question, and those that a value gets there.
+spec fn votes_cast(versions: [Version], at: Int) -> Int {
+  versions.sum(it => if it.values[at] == "" { 0 } else { it.rows.size - it.moved.size })
+}
+
+spec fn votes_for(versions: [Version], at: Int, value: Str) -> Int {
+  versions.sum(it => if it.values[at] == value { it.rows.size - it.moved.size } else { 0 })
+}
+
 // Whether the first version beats all the others. Empty cells have no vote, or an address that was
 // typed once and left blank on a customer's other rows would be erased.
 pub fn Exception.has_majority(self) -> Bool {
+  claim if result {
+    every at, value in @versions[0].values {
+      value != "" and 2 * votes_for(@versions, at, value) > votes_cast(@versions, at)
+    }
+  }
+
   @versions.size > 1
     and @versions[0].votes() > 0
     and @versions[1..].all(other => @versions[0].beats(other))

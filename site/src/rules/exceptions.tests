@@ -211,3 +211,24 @@ test "a key that's put back, trimmed or respelled keeps its vote, and any other 
     expect (pasted_key, winner(pasted_key, key, trims)) == (pasted_key, "Ely")
   }
 }
+
+// It's empty if it's 0. There are enough values for the commonest to have less than half.
+type Price = Int where 0 <= it <= 4
+
+test "a key is settled just if a value has more than half of its votes" (
+  own: List<Price>,
+  moved: List<Price>,
+) {
+  cells: List<Text> = (own + moved).map(price => if price == 0 { Text("") } else { "{price}" })
+  rows: List<Row> =
+    List.filled_by(cells.size, at => [if at < own.size { "A" } else { "B" }, cells[at]])
+  pasted = Sheet.of(["sku", "price"], rows) else panic("each row has two cells")
+  stages = staged(pasted, fixes: fill(List.filled_by(rows.size, at => Size(at)), [0], ["A"]))
+  plan = plan_of(2, [([0], [1])])
+
+  votes = cells[..own.size].filter(cell => cell != "")
+  most = votes.first_where(vote => 2 * votes.count(other => other == vote) > votes.size)
+  expected = cells.map(cell => copy (most else cell))
+  expect with_fixes(stages.written, follow_majority(stages, plan), false).column(1) == expected
+  expect find_all(stages, plan).any(it => it.has_majority()) == (expected != cells)
+}
