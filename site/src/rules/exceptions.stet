@@ -50,8 +50,9 @@ spec fn votes_for(versions: [Version], at: Int, value: Str) -> Int {
   versions.sum(it => if it.values[at] == value { it.rows.size - it.moved.size } else { 0 })
 }
 
-// Whether the first version beats all the others. Empty cells have no vote, or an address that was
-// typed once and left blank on a customer's other rows would be erased.
+// Whether the first version beats all the others, and has more than half of the votes in each
+// column. Empty cells have no vote, or an address that was typed once and left blank on a
+// customer's other rows would be erased.
 pub fn Exception.has_majority(self) -> Bool {
   claim if result {
     every at, value in @versions[0].values {
@@ -68,14 +69,22 @@ pub fn Exception.has_majority(self) -> Bool {
 // Versions that differ only in their phones are still on one side about the street.
 fn Exception.wins_each_column(self) -> Bool {
   for at, leading in @versions[0].values {
-    var votes = Map<Text, Int>()
-    for version in @versions {
-      votes.get_or_insert(version.values[at], 0) += version.votes()
+    if leading == "" { return false }
+
+    var lead = 0
+    for done, version in @versions {
+      invariant lead
+        == 2 * votes_for(@versions[..done], at, leading) - votes_cast(@versions[..done], at)
+
+      value = version.values[at]
+      if value == leading {
+        lead += version.votes()
+      } else if value != "" {
+        lead -= version.votes()
+      }
     }
 
-    if votes.any((value, count) => value != leading and value != "" and count >= votes[leading]) {
-      return false
-    }
+    if lead <= 0 { return false }
   }
 
   true
