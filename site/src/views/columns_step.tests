@@ -1,6 +1,7 @@
 import csv
-import test_tabs { css, role }
-import ./helpers { shown_cells, with_sample, with_sheet }
+import test_tabs { BrowserTab, css, role }
+import ../rules/sheet { Row }
+import ./helpers { edit_cell, make_table, shown_cells, shown_column, with_sample, with_sheet }
 
 with test_tabs
 
@@ -110,4 +111,84 @@ test "she's warned when two ditto marks have made one row of two" {
     role(:alert),
     "A quotation mark on line 3 may have run several rows into one.",
   )
+}
+
+// A sheet whose first column is called Code.
+fn with_column(cells: List<Text>) -> BrowserTab {
+  with_sheet("Code\tNote\n{cells.map(cell => "{cell}\tx").join("\n")}")
+}
+
+// The Columns step's questions, each followed by its buttons.
+fn asked(tab: BrowserTab) -> List<Text> { tab.texts(css(".asks span, .asks button")) }
+
+fn script(tab: BrowserTab) -> Text {
+  tab.click(role(:tab, "SQL"))
+  tab.click("Download")
+  tab.downloads()[0].text()
+}
+
+test "the codes 1.1 and 1.10 are two keys, unless she says that they're decimals" {
+  tab = with_column(["1.1", "1.10", "1.2"])
+  expect shown_column(tab, 1) == ["1.1", "1.10", "1.2"] and tab.value("Type of Code") == "text"
+  expect asked(tab) == ["Is 1.10 a decimal or a code?", "Decimals", "Text"]
+  make_table(tab, "code", ["note"])
+  expect script(tab).contains("VALUES\n  ('1.1', 'x'),\n  ('1.10', 'x'),\n  ('1.2', 'x');")
+
+  tab.click(role(:tab, "Columns"))
+  tab.click("Decimals")
+  tab.reload()
+  expect shown_column(tab, 1) == ["1.10", "1.10", "1.20"] and asked(tab) == []
+}
+
+test "other such codes are asked about, and so are those that an odd cell hid" {
+  (cells, example) = each(("2.9 2.10 2.11", "2.10"), ("1,1 1,10", "1,10"), ("1.1 1.10 n/a", "1.10"))
+  tab = with_column(cells.words().list().map(cell => Text(cell)))
+  if cells.ends_with("n/a") {
+    expect asked(tab) == []
+    edit_cell(tab, 3, "code", "")
+  }
+
+  expect shown_column(tab, 1).join(" ").trim() == cells.trim_suffix(" n/a")
+  expect asked(tab) == ["Is {example} a decimal or a code?", "Decimals", "Text"]
+}
+
+test "a part number keeps its zero, unless she says that it's a date" {
+  tab = with_column(["01-15-2100", "02-20-2100"])
+  expect script(tab).contains("'01-15-2100'")
+  tab.click(role(:tab, "Columns"))
+  expect asked(tab) == ["Is 01-15-2100 a date or a code?", "Dates", "Text"]
+  tab.click("Dates")
+  expect shown_column(tab, 1) == ["2100-01-15", "2100-02-20"]
+}
+
+test "she says whether 1.200 € is twelve hundred" {
+  tab = with_column(["1.200 €", "2.500 €", "950 €"])
+  expect shown_column(tab, 1) == ["1.200 €", "2.500 €", "950 €"]
+  expect asked(tab) == ["What does the point in 1.200 € mark?", "Decimals", "Thousands"]
+  tab.click("Thousands")
+  expect shown_column(tab, 1) == ["1200", "2500", "950"]
+  for button in ["Undo", "Decimals"] { tab.click(button) }
+  expect shown_column(tab, 1) == ["1.200", "2.500", "950.000"]
+}
+
+test "other numbers and dates are read with no question, whatever she types among them" {
+  rows: List<Row> = [
+    ["4.50", "4.5", "$4.5", "$1,200", "1.200 €", "01/15/2026", "12-15-2026", "2026-01-15"],
+    ["3", "3.25", "$4.50", "$950", "2.50 €", "", "", ""],
+    ["12.25", "", "", "", "", "", "", ""],
+  ]
+  tab = with_sheet("a\tb\tc\td\te\tf\tg\th\n{rows.map(row => row.join("\t")).join("\n")}")
+  expect asked(tab) == []
+  expect shown_cells(tab)[..13] == [
+    "4.50", "4.50", "4.50", "1200", "1.200", "2026-01-15", "2026-12-15", "2026-01-15",
+    "3.00", "3.25", "4.50", "950", "2.500",
+  ]
+
+  edit_cell(tab, 2, "a", "4.5")
+  expect shown_column(tab, 1) == ["4.50", "4.50", "12.25"]
+  expect tab.value("Type of a") == "decimal" and asked(tab) == []
+}
+
+test "the samples raise no question" {
+  expect asked(with_sample(each("Tea shop orders", "Pottery class bookings"))) == []
 }
