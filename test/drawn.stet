@@ -4,6 +4,7 @@
 import csv
 import random { Rng }
 import ../site/src/rules/corrections { Fix }
+import ../site/src/rules/doubts
 import ../site/src/rules/dump { Dump }
 import ../site/src/rules/kinds { Kind }
 import ../site/src/rules/plan { Plan }
@@ -186,7 +187,7 @@ fn places_in(written: Str, point: Ascii) -> Int {
 pub fn Case.written(self, dialect: Dialect) -> (Schema, Text) {
   pasted = (reading.read(@text) catch problem { panic("{problem.message()}") }).sheet
   fixed = corrections.with_fixes(pasted, @fixes, false)
-  typed = corrections.with_kinds(fixed, @kinds.map(kind => some(kind)))
+  typed = corrections.with_kinds(fixed, @kinds.map(kind => some(kind)), doubts.in_sheet(pasted))
   finished = Dump.of(typed, @plan, @main_name, pasted.headers) catch _ {
     panic("no row contradicts the plan")
   }

@@ -7,7 +7,7 @@ import ../site/src/rules/corrections
 import ../site/src/rules/discovery
 import ../site/src/rules/dump { Dump }
 import ../site/src/rules/exceptions { Stages }
-import ../site/src/rules/kinds { Kind }
+import ../site/src/rules/kinds { Doubt, Kind }
 import ../site/src/rules/plan { Plan }
 import ../site/src/rules/reading
 import ../site/src/rules/sheet { Sheet }
@@ -84,10 +84,13 @@ fn is_same(printed: Str, cell: Str, kind: Kind) -> Bool {
 
 fn check(text: Str, table_count: Int, own_plan: Plan? = none) {
   pasted = reading.read(text).sheet
-  typed = corrections.with_kinds(pasted, List.filled(pasted.width(), none))
+
+  // With no doubts, each column is read as its likeliest kind, as if she had chosen that.
+  no_doubts = List.filled(pasted.width(), List<Doubt>())
+  typed = corrections.with_kinds(pasted, List.filled(pasted.width(), none), no_doubts)
   plan = own_plan else accept_suggestions(typed.sheet, typed.kinds)
   corrected = settle(typed.sheet, plan)
-  retyped = corrections.with_kinds(corrected, typed.kinds.map(kind => some(kind)))
+  retyped = corrections.with_kinds(corrected, typed.kinds.map(kind => some(kind)), no_doubts)
   if retyped.kinds != typed.kinds { panic("settling it changed a column's kind") }
   finished = Dump.of(retyped, plan, "main", corrected.headers)
   design = finished.schema

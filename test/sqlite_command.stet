@@ -27,8 +27,12 @@ fn is_changed_by(script: Str, setup: Str) -> Bool {
 fn check_own_customers() {
   sheet = reading.read("Customer,Zip,Item\nAda,02134,tea").sheet
   plan = Plan(3).with_group("customers", [0], [1]) else panic("the group was refused")
-  finished =
-    Dump.of(corrections.with_kinds(sheet, [none, none, none]), plan, "orders", sheet.headers)
+  finished = Dump.of(
+    corrections.with_kinds(sheet, [none, none, none], [[], [], []]),
+    plan,
+    "orders",
+    sheet.headers,
+  )
   hers = "CREATE TABLE customers (customer, zip); INSERT INTO customers VALUES ('Bob', '10001');"
   if is_changed_by(sql.script(finished, :sqlite), hers) { panic("half of the script was loaded") }
 }

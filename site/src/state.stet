@@ -4,6 +4,7 @@ import extra/undo
 import widgets/toasts
 import ./rules/corrections { Fix, TypedSheet }
 import ./rules/discovery
+import ./rules/doubts
 import ./rules/dump { Dump }
 import ./rules/exceptions { Stages }
 import ./rules/plan { Plan }
@@ -45,13 +46,15 @@ pub live step = if @has_sheet { @decisions.step } else { Step.paste }
 pub live plan = @decisions.plan
 pub live fixes = @decisions.fixes
 live trims = @decisions.trims
-live chosen_kinds = @decisions.kinds
+pub live chosen_kinds = @decisions.kinds
 live main_name = @decisions.main_name
 live headers = @decisions.headers
 
+pub live column_doubts = doubts.in_sheet(@pasted.sheet)
+
 // `written` has the fixes, and `corrected` also has each column spelled as its kind is.
 pub live written = corrections.with_fixes(@pasted.sheet, @fixes, @trims)
-live typed = corrections.with_kinds(@written, @chosen_kinds)
+live typed = corrections.with_kinds(@written, @chosen_kinds, @column_doubts)
 pub live corrected = @typed.sheet
 pub live kinds = @typed.kinds
 
@@ -118,7 +121,7 @@ pub fn restore(row: Size, column: Size) {
 // One odd value can turn a whole column to text, which she needs to know.
 fn set_fixes(take next: List<Fix>) {
   (kinds_before, chosen_before) = (copy @kinds, copy @chosen_kinds)
-  decide(@decisions.with_fixes(@pasted.sheet, next))
+  decide(@decisions.with_fixes(@pasted.sheet, @column_doubts, next))
   for column, kind in @kinds {
     if kind == kinds_before[column] { continue }
     news = if @chosen_kinds[column] == chosen_before[column] {

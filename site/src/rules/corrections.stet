@@ -3,7 +3,10 @@
 import json { Json }
 import unicode
 import ./amounts { has_leading_zero }
-import ./kinds { Kind, heeds, is_code, is_same_value, is_spelled, may_lose_zeros, type_column }
+import ./kinds {
+  Doubt, Kind, heeds, is_code, is_same_value, is_spelled, may_lose_zeros, type_column,
+  waits_for_her,
+}
 import ./sheet { Row, Sheet }
 
 // A new value for one cell. A later fix to the same cell replaces an earlier one.
@@ -70,12 +73,13 @@ pub type TypedSheet { pub readonly sheet: Sheet, pub readonly kinds: List<Kind> 
     every column, cell in row { is_spelled(cell, @kinds[column]) }
   }
 
-// `chosen` has a kind for each column, or none to have it inferred.
-pub fn with_kinds(sheet: Sheet, chosen: [Kind?]) -> TypedSheet {
-  require chosen.size == sheet.headers.size
+// `chosen` has a kind for each column, or none to have it inferred unless it's in `doubts`.
+pub fn with_kinds(sheet: Sheet, chosen: [Kind?], doubts: [List<Doubt>]) -> TypedSheet {
+  require chosen.size == sheet.headers.size and doubts.size == sheet.headers.size
   claim result.kinds.size == sheet.headers.size and result.sheet.headers == sheet.headers
   claim result.sheet.rows.size == sheet.rows.size
   claim every column, kind in result.kinds { heeds(kind, chosen[column]) }
+  claim every column, kind in result.kinds { waits_for_her(kind, chosen[column], doubts[column]) }
 
   // A text column is never respelled.
   claim every at, row in sheet.rows {
@@ -110,7 +114,10 @@ pub fn with_kinds(sheet: Sheet, chosen: [Kind?]) -> TypedSheet {
     }
   }
 
-  columns = List.filled_by(sheet.width(), at => type_column(sheet.column(Size(at)), chosen[at]))
+  columns = List.filled_by(sheet.width(), at => {
+    type_column(sheet.column(Size(at)), chosen[at], doubts: doubts[at])
+  })
+
   rows = List.filled_by(sheet.rows.size, at => columns.map(column => copy column.cells[at]))
   TypedSheet {
     sheet: Sheet.of(sheet.headers, rows) else panic("each row has every column"),

@@ -1,3 +1,4 @@
+import ./doubts
 import ./helpers { Value, sheet_of }
 
 const pasted = "Name,Zip,Price\n Ada ,94107,$5\nBob,10001,7.5"
@@ -12,10 +13,10 @@ test "fixes and trimming change only their own cells" {
 
 test "a code that's typed into a column of numbers turns it to text" {
   chosen: List<Kind?> = [none, :integer, none]
-  expect with_kinds(sheet_of(pasted), chosen).kinds == [:text, :integer, :decimal]
+  expect with_kinds(sheet_of(pasted), chosen, [[], [], []]).kinds == [:text, :integer, :decimal]
 
   fixed = with_fixes(sheet_of(pasted), [Fix { row: 0, column: 1, value: " 02134" }], true)
-  typed = with_kinds(fixed, chosen)
+  typed = with_kinds(fixed, chosen, [[], [], []])
   expect typed.kinds == [:text, :text, :decimal]
   expect typed.sheet.rows == [["Ada", "02134", "5.0"], ["Bob", "10001", "7.5"]]
 }
@@ -79,7 +80,7 @@ fn is_unsettled(cells: List<Text>, kind: Kind) -> Bool {
 // A column as the page reads it, after some fixes.
 fn corrected(cells: List<Text>, fixes: List<Fix> = [], chosen: Kind? = none) -> (Kind, List<Text>) {
   sheet = Sheet.of(["cell"], cells.map(cell => [copy cell])) else panic("each row has one cell")
-  typed = with_kinds(with_fixes(sheet, fixes, true), [chosen])
+  typed = with_kinds(with_fixes(sheet, fixes, true), [chosen], doubts.in_sheet(sheet))
   (typed.kinds[0], typed.sheet.column(0))
 }
 

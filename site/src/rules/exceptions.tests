@@ -1,4 +1,5 @@
 import ./corrections { with_kinds }
+import ./doubts
 import ./helpers { Column, Value, Wish, generated_plan, generated_sheet, plan_of, sheet_of }
 import ./split { split }
 
@@ -18,7 +19,7 @@ fn customers() -> Plan { plan_of(4, [([0], [1, 2, 3])]) }
 // A sheet after some fixes, as the page has it.
 fn staged(pasted: Sheet, fixes: List<Fix> = [], trims: Bool = true) -> Stages {
   written = with_fixes(pasted, fixes, trims)
-  typed = with_kinds(written, List.filled(pasted.width(), none))
+  typed = with_kinds(written, List.filled(pasted.width(), none), doubts.in_sheet(pasted))
   Stages { pasted, written, corrected: typed.sheet, kinds: typed.kinds }
 }
 

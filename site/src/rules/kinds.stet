@@ -85,12 +85,31 @@ pub spec fn heeds(kind: Kind, chosen: Kind?) -> Bool {
   }
 }
 
+pub type Issue = decimal_or_code | date_or_code | decimals_or_thousands
+
+pub fn Issue.concerns(self, kind: Kind) -> Bool {
+  match self {
+    :date_or_code => kind is :date | :date_day_first | :date_month_first
+    :decimal_or_code | :decimals_or_thousands => kind is :integer | :decimal | :decimal_comma
+  }
+}
+
+// Something that a column's cells can't settle, with a cell that shows it. `readings` are the kinds
+// that the column may have, apart from text.
+pub data Doubt { issue: Issue, example: Text, readings: List<Kind> }
+
+// Until she chooses, a column isn't given a kind that's in doubt.
+pub spec fn waits_for_her(kind: Kind, chosen: Kind?, doubts: [Doubt]) -> Bool {
+  chosen is not none or every doubt in doubts { not doubt.issue.concerns(kind) }
+}
+
 // A column's cells as values of one kind.
 pub data Typed { kind: Kind, cells: List<Text> }
 
 // Reads a column as the chosen kind if every cell fits that, and otherwise as the likeliest one.
-// It stays text if that one would read the other cells against her choice.
-pub fn type_column(cells: [Text], chosen: Kind?) -> Typed {
+// It stays text if that one would read the other cells against her choice, or if it's in doubt and
+// she hasn't chosen.
+pub fn type_column(cells: [Text], chosen: Kind?, doubts: [Doubt] = []) -> Typed {
   claim result.cells.size == cells.size
   claim if result.kind == :text { result.cells == cells }
   claim every at, cell in cells { is_faithful(cell, result.kind, result.cells[at]) }
@@ -99,12 +118,17 @@ pub fn type_column(cells: [Text], chosen: Kind?) -> Typed {
   claim if any cell in cells { is_code(cell) } { result.kind == :text }
 
   claim heeds(result.kind, chosen)
+  claim waits_for_her(result.kind, chosen, doubts)
 
   if cells.any(cell => is_code(cell)) { return Typed { kind: :text, cells } }
   if chosen is some(kind) and read_as(cells, kind) is some(typed) { return typed }
 
   likeliest = infer(cells)
   if chosen is some(kind) and are_at_odds(kind, likeliest) { return Typed { kind: :text, cells } }
+  if chosen is none and doubts.any(doubt => doubt.issue.concerns(likeliest)) {
+    return Typed { kind: :text, cells }
+  }
+
   read_as(cells, likeliest) else Typed { kind: :text, cells }
 }
 
@@ -145,10 +169,11 @@ fn reads_both_ways(cells: [Text], one: Kind, other: Kind) -> Bool {
 
 // Whether a change to a column gives it the other decimal mark or order of dates, and it has a cell
 // whose value depends on that.
-pub fn turns_round(before: [Text], after: [Text], chosen: Kind?) -> Bool {
+pub fn turns_round(before: [Text], after: [Text], chosen: Kind?, doubts: [Doubt]) -> Bool {
   if before == after { return false }
 
-  (was, now) = (type_column(before, chosen).kind, type_column(after, chosen).kind)
+  was = type_column(before, chosen, doubts: doubts).kind
+  now = type_column(after, chosen, doubts: doubts).kind
   are_at_odds(was, now) and after.any(cell => reads_both_ways([copy cell], was, now))
 }
 

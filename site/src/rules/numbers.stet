@@ -63,6 +63,8 @@ pub fn are_digits(text: Str) -> Bool {
   not text.is_empty() and text.bytes.all(c => c.is_digit())
 }
 
+pub fn has_currency(cell: Str) -> Bool { currencies.any(currency => cell.contains(currency)) }
+
 fn without_currency(text: Str, point: ProofOnly<u8>) -> (Str, Str) {
   claim bare(text, point) == bare(result.1, point)
   claim if is_in_thousands(result.1, point) { is_in_thousands(text, point) }

@@ -2,7 +2,7 @@
 // Everything else that the page shows is worked out from these.
 import json { Json }
 import ./corrections { Fix }
-import ./kinds { Kind, turns_round }
+import ./kinds { Doubt, Kind, turns_round }
 import ./names
 import ./plan { Plan }
 import ./sheet { Sheet }
@@ -67,12 +67,17 @@ pub fn Decisions.suit(self, sheet: Sheet) -> Bool {
 
 // One cell may be all that shows whether 1,200 is 1.2, or 3/4/2026 is in April. If a fix to it
 // shows the opposite, either could be the slip, so the column is text until she chooses.
-pub fn Decisions.with_fixes(self, pasted: Sheet, take fixes: List<Fix>) -> Decisions {
+pub fn Decisions.with_fixes(
+  self,
+  pasted: Sheet,
+  doubts: [List<Doubt>],
+  take fixes: List<Fix>,
+) -> Decisions {
   before = corrections.with_fixes(pasted, @fixes, @trims)
   after = corrections.with_fixes(pasted, fixes, @trims)
   var next = Decisions { ..self, fixes }
   for column, chosen in @kinds {
-    if turns_round(before.column(column), after.column(column), chosen) {
+    if turns_round(before.column(column), after.column(column), chosen, doubts[column]) {
       next.kinds[column] = Kind.text
     }
   }

@@ -1,4 +1,5 @@
 import ./corrections
+import ./doubts
 import ./helpers { Column, sheet_of }
 import ./schema { Schema }
 
@@ -11,7 +12,7 @@ const samples: List<Text> = [
 // What the first cell says in the corrected sheet, or none if it's left as text.
 fn first_value(decisions: Decisions, pasted: Sheet) -> Text? {
   written = corrections.with_fixes(pasted, decisions.fixes, decisions.trims)
-  typed = corrections.with_kinds(written, decisions.kinds)
+  typed = corrections.with_kinds(written, decisions.kinds, doubts.in_sheet(pasted))
   if typed.kinds[0] == :text { none } else { typed.sheet.rows[0][0].without_trailing_zeros() }
 }
 
@@ -23,8 +24,12 @@ test "making a fix, or putting it back, never gives another cell a different val
       pasted = sheet_of("cell\trow\n{untouched}\t1\n{old_cell}\t2")
       first = Decisions { ..Decisions.first(pasted, "main"), kinds: [chosen, none] }
       for value in samples {
-        fixed = first.with_fixes(pasted, [Fix { row: 1, column: 0, value }])
-        for (before, after) in [(first, fixed), (fixed, fixed.with_fixes(pasted, []))] {
+        fixed =
+          first.with_fixes(pasted, doubts.in_sheet(pasted), [Fix { row: 1, column: 0, value }])
+        for (before, after) in [
+          (first, fixed),
+          (fixed, fixed.with_fixes(pasted, doubts.in_sheet(pasted), [])),
+        ] {
           if first_value(before, pasted) is some(was) and first_value(after, pasted) is some(now) {
             expect (old_cell, value, now) == (old_cell, value, was)
           }
@@ -43,9 +48,10 @@ test "a fix that leaves no cell in doubt lets its column take the type that now 
     ("5/5/2026\n6/6/2026", "1/13/2026", :date_month_first),
   ] {
     pasted = sheet_of("cell\tnote\n{cells}\tx")
-    fixed = Decisions.first(pasted, "main").with_fixes(pasted, [Fix { row: 1, column: 0, value }])
+    fixed = Decisions.first(pasted, "main")
+      .with_fixes(pasted, doubts.in_sheet(pasted), [Fix { row: 1, column: 0, value }])
     written = corrections.with_fixes(pasted, fixed.fixes, true)
-    expect corrections.with_kinds(written, fixed.kinds).kinds[0] == kind
+    expect corrections.with_kinds(written, fixed.kinds, doubts.in_sheet(pasted)).kinds[0] == kind
   }
 }
 

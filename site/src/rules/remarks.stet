@@ -1,5 +1,6 @@
 // What's worth telling someone about how a column was read.
-import ./kinds { Kind, fits, has_ambiguous_dates, is_code, type_column }
+import ./doubts { Question, question }
+import ./kinds { Doubt, Kind, fits, has_ambiguous_dates, is_code, type_column }
 
 // A column with more odd cells than one in this many is just text.
 const cells_per_misfit = 5
@@ -9,14 +10,25 @@ pub type Remark =
   | empty
   | codes(example: Text)
   | ambiguous_dates(example: Text)
+  | question(Question)
   | misfits(kind: Kind, rows: List<Size>)
   | respelled(count: Int, before: Text, after: Text)
 
 // `written` has the column's cells before they were respelled as `kind`, and `corrected` after.
-pub fn remark_on(written: [Text], corrected: [Text], kind: Kind) -> Remark {
+pub fn remark_on(
+  written: [Text],
+  corrected: [Text],
+  kind: Kind,
+  chosen: Kind?,
+  doubts: [Doubt],
+) -> Remark {
   example = written.first_where(cell => not cell.is_empty()) else return :empty
   if kind == :text {
     if written.first_where(cell => is_code(cell)) is some(code) { return :codes(code) }
+    if question(doubts, written) is some(asked) {
+      return if chosen is none { :question(asked) } else { :plain(example) }
+    }
+
     if has_ambiguous_dates(written) {
       return :ambiguous_dates(
         written.first_where(cell => has_ambiguous_dates([copy cell])) else example

@@ -2,6 +2,7 @@
 import icons { Icon }
 import widgets/toasts
 import ../rules/corrections
+import ../rules/doubts { Question }
 import ../rules/exceptions { fill }
 import ../rules/kinds { Kind }
 import ../rules/names
@@ -58,7 +59,13 @@ view ColumnRow(column: Size) {
   live kind = state.kinds[column]
   live written = state.written.column(column)
   live choices = remarks.choices(@written)
-  live remark = remarks.remark_on(@written, state.corrected.column(column), @kind)
+  live remark = remarks.remark_on(
+    @written,
+    state.corrected.column(column),
+    @kind,
+    state.chosen_kinds[column],
+    state.column_doubts[column],
+  )
 
   <li>
     <input
@@ -76,7 +83,7 @@ view ColumnRow(column: Size) {
 }
 
 view RemarkLine(column: Size, remark: Remark, written: [Text]) {
-  <p class="remark" class.asks={remark is :ambiguous_dates(_) | :misfits(_, _)}>
+  <p class="remark" class.asks={remark is :ambiguous_dates(_) | :question(_) | :misfits(_, _)}>
     match remark {
       :plain(example) => <span>"Such as " <code>{example.first_chars(40)}</code></span>
       :empty => <span>"Every cell is empty."</span>
@@ -95,6 +102,21 @@ view RemarkLine(column: Size, remark: Remark, written: [Text]) {
         <button class="small" on.click={choose(column, :date_day_first)}>"Day first"</button>
         <button class="small" on.click={choose(column, :date_month_first)}>"Month first"</button>
       }
+      :question(question) => {
+        example = question.doubt.example
+        match question.doubt.issue {
+          :decimal_or_code => <span>"Is " <code>{example}</code> " a decimal or a code?"</span>
+          :date_or_code => <span>"Is " <code>{example}</code> " a date or a code?"</span>
+          :decimals_or_thousands => <span>
+            "What does the point in " <code>{example}</code> " mark?"
+          </span>
+        }
+        for answer in question.answers {
+          <button class="small" on.click={choose(column, answer)}>
+            {wording(answer, question)}
+          </button>
+        }
+      }
       :misfits(kind, rows) => {
         <span>
           "These are {kind.noun}, but for "
@@ -111,6 +133,17 @@ view RemarkLine(column: Size, remark: Remark, written: [Text]) {
       }
     }
   </p>
+}
+
+fn wording(answer: Kind, question: Question) -> Str {
+  match answer {
+    :decimal_comma if question.doubt.issue == :decimals_or_thousands => "Thousands"
+    :decimal | :decimal_comma => "Decimals"
+    :date_day_first if question.answers.has(:date_month_first) => "Day first"
+    :date_month_first if question.answers.has(:date_day_first) => "Month first"
+    :date | :date_day_first | :date_month_first => "Dates"
+    else => answer.label
+  }
 }
 
 fn choose(column: Size, kind: Kind) {

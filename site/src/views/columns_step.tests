@@ -192,3 +192,18 @@ test "other numbers and dates are read with no question, whatever she types amon
 test "the samples raise no question" {
   expect asked(with_sample(each("Tea shop orders", "Pottery class bookings"))) == []
 }
+
+test "a code that could be a date either way round can be kept as text for good" {
+  tab = with_column(["01-02-2100", "03-04-2100"])
+  expect asked(tab) == ["Is 01-02-2100 a date or a code?", "Day first", "Month first", "Text"]
+  tab.click(css(".asks button", text: "Text"))
+  tab.reload()
+  expect asked(tab) == [] and shown_column(tab, 1) == ["01-02-2100", "03-04-2100"]
+}
+
+test "a fix doesn't answer the question for her" {
+  tab = with_column(["1.200 €", "950 €"])
+  edit_cell(tab, 2, "code", "9,50 €")
+  expect shown_column(tab, 1) == ["1.200 €", "9,50 €"]
+  expect asked(tab) == ["What does the point in 1.200 € mark?", "Thousands", "Text"]
+}

@@ -107,17 +107,29 @@ test "a missing key is filled in from a row that matches, or its row is emptied"
   expect corrections(tab) == ["£30 → (empty)"]
 }
 
-test "keeping 1.200 doesn't make it, and the other rows, a thousand times as much" {
-  tab = with_sheet("Item\tKg\ntea\t1,200\ntea\t1,200\ntea\t1,25{"\njam\t3,400\noats\t5".repeat(3)}")
-  for button in ["Find the tables", "Accept all", "Check every row", "Keep 1.200"] {
+test "keeping 1.205 doesn't make it, and the other rows, a thousand times as much" {
+  tab = with_sheet("Item\tKg\ntea\t1,205\ntea\t1,205\ntea\t1,25{"\njam\t3,405\noats\t5".repeat(3)}")
+  for button in ["Find the tables", "Accept all", "Check every row", "Keep 1.205"] {
     tab.click(button)
   }
 
-  expect shown_cells(tab)[4..8] == ["tea", "1,200", "jam", "3,400"]
+  expect shown_cells(tab)[4..8] == ["tea", "1,205", "jam", "3,405"]
   expect tab.is_visible("kg now reads another way, so it's text until you choose its type.")
 
   tab.click(role(:tab, "Columns"))
   tab.type("Type of Kg", "Decimal, with a comma")
+  expect shown_cells(tab)[4..8] == ["tea", "1.205", "jam", "3.405"]
+}
+
+test "keeping 1,200 among weights that she's been asked about doesn't make it twelve hundred" {
+  tab = with_sheet("Item\tKg\ntea\t1,200\ntea\t1,200\ntea\t1,25{"\njam\t3,400\noats\t5".repeat(3)}")
+  for button in ["Find the tables", "Accept all", "Check every row", "Keep 1,200"] {
+    tab.click(button)
+  }
+
+  expect shown_cells(tab)[4..8] == ["tea", "1,200", "jam", "3,400"]
+  tab.click(role(:tab, "Columns"))
+  tab.click("Decimals")
   expect shown_cells(tab)[4..8] == ["tea", "1.200", "jam", "3.400"]
 }
 
