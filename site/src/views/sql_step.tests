@@ -1,5 +1,5 @@
 import test_tabs { BrowserTab, css, role }
-import ./helpers { shown_cells, with_sheet }
+import ./helpers { shown_cells, with_sample, with_sheet }
 
 with test_tabs
 
@@ -138,4 +138,25 @@ test "a script that's too long to show is copied and downloaded whole" {
   script = tab.downloads()[0].text()
   expect script.count("'row number ") == 1200 and script.ends_with("COMMIT;\n")
   expect tab.copied() == script
+}
+
+test "the tea shop's script tells PostgreSQL its encoding, so that Inés isn't garbled" {
+  tab = with_sample("Tea shop orders")
+  for button in [
+    "Find the tables",
+    "Accept all",
+    "Check every row",
+    "Go with the majority",
+    "Apply the split",
+    "Download",
+    "SQLite",
+    "Download",
+  ] {
+    tab.click(button)
+  }
+
+  [postgres, sqlite] = tab.downloads().map(file => file.text()) else panic("there are two files")
+  expect postgres.starts_with("SET client_encoding = 'UTF8';\n\nBEGIN;\n\nCREATE TABLE")
+  expect postgres.contains("'Inés Duarte'")
+  expect sqlite.starts_with("PRAGMA foreign_keys = ON;\n\nBEGIN;\n\nCREATE TABLE")
 }
