@@ -9,7 +9,7 @@ const case_count = 2000
 const max_name_bytes = 63
 const system_columns: List<Text> = ["tableoid", "xmin", "cmin", "xmax", "cmax", "ctid"]
 const digits = ascii_set("0123456789")
-const word_bytes = ascii_set_where(c => c is 'a'..='z' | 'A'..='Z' | '0'..='9' | '.' | '-')
+const word_bytes = ascii_set_where(c => c is 'a'..='z' | 'A'..='Z' | '0'..='9' | '.' | '-' | '_')
 
 data Refused { why: Text }
 
@@ -92,6 +92,9 @@ type Server {
   // Tables, indexes and sequences share one set of names.
   relations: Set<Text> = Set(),
   next_id: Int? = none,
+
+  // Until the script says so, the client may take its bytes for any encoding.
+  is_utf8: Bool = false,
 }
 
 fn demand(is_so: Bool, why: Str) fails Refused {
@@ -99,6 +102,7 @@ fn demand(is_so: Bool, why: Str) fails Refused {
 }
 
 fn Server.next(edit self) -> Token fails Refused {
+  demand(@is_utf8, "a name or a value comes before the encoding is set")
   @tokens.pop_front() else fail Refused { why: "the script ends early" }
 }
 
@@ -267,6 +271,11 @@ fn has_key(table: Loaded, key: [Text?]) -> Bool {
 
 fn load(script: Str) -> Server fails Refused {
   var server = Server { tokens: tokens_of(script) }
+  if server.accept("SET client_encoding =") {
+    server.is_utf8 = server.tokens.pop_front() == Token.string("UTF8")
+    server.need(";")
+  }
+
   server.need("BEGIN ;")
   while not server.accept("COMMIT ;") {
     if server.accept("CREATE TABLE") {
