@@ -22,8 +22,12 @@ pub Dialect is Json
 // The table definitions and then the rows, in one transaction.
 pub fn script(dump: Dump, dialect: Dialect) -> Text {
   schema = dump.schema
-  var parts: List<Text> = ["BEGIN;"]
-  if dialect == :sqlite { parts.insert(0, "PRAGMA foreign_keys = ON;") }
+  setting = match dialect {
+    :postgres => "SET client_encoding = 'UTF8';"
+    :sqlite => "PRAGMA foreign_keys = ON;"
+  }
+
+  var parts: List<Text> = [setting, "BEGIN;"]
   for at, table in schema.tables {
     parts.push(create(schema, table, dump.contents[at], dialect))
   }

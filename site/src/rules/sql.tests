@@ -20,6 +20,8 @@ fn written(text: Str, dialect: Dialect) -> (Text, Text) {
 
 test "the script for Postgres" {
   expect written(orders, :postgres).0 == """
+    SET client_encoding = 'UTF8';
+
     BEGIN;
 
     CREATE TABLE "table_0" (

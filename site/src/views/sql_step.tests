@@ -58,7 +58,7 @@ test "each table's rows are shown, and so is their join" {
 test "the script is copied and downloaded for the database that she chose" {
   tab = finished()
   tab.click("Copy SQL")
-  expect tab.copied()?.starts_with("BEGIN;") == true
+  expect tab.copied()?.starts_with("SET client_encoding = 'UTF8';\n\nBEGIN;") == true
 
   tab.click("SQLite")
   tab.reload()
@@ -107,6 +107,8 @@ test "the script and the sheet that she takes have her names, types and fixes" {
 
   [script, sheet] = tab.downloads() else panic("there are two files")
   expect script.text() == """
+    SET client_encoding = 'UTF8';
+
     BEGIN;
 
     CREATE TABLE "stock" (
