@@ -3,6 +3,7 @@
 // suggestions: whether a split holds is decided elsewhere, on every row.
 import ./dependency { Codes, Partition, Target, commonest, encode, paired }
 import ./kinds { Kind }
+import ./matching { gist }
 import ./names
 import ./plan { Plan }
 import ./sheet { Sheet }
@@ -28,7 +29,7 @@ pub fn Suggestion.added_to(self, plan: Plan) -> Plan? {
 
 data Column { position: Size, header: Text, kind: Kind, codes: Codes }
 
-// Outer things come before those inside them.
+// Outer things come before those inside them. Cells that match are taken to be equal.
 pub fn suggest(sheet: Sheet, headers: [Text], kinds: [Kind]) -> List<Suggestion> {
   if sheet.rows.size < 2 { return [] }
 
@@ -38,7 +39,7 @@ pub fn suggest(sheet: Sheet, headers: [Text], kinds: [Kind]) -> List<Suggestion>
     position: Size(position),
     header: headers[position],
     kind: kinds[position],
-    codes: encode(rows.map(row => copy row[position])),
+    codes: encode(rows.map(row => gist(row[position], kinds[position]))),
   })
 
   // A short sheet can't give strong evidence of anything, so less is asked of it.

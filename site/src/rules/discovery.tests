@@ -1,6 +1,6 @@
 import random
 import ../samples/samples { Sample }
-import ./helpers { Value, generated_sheet, sheet_of }
+import ./helpers { Value, generated_sheet, sheet_of, tea_shop_with_capitals }
 import ./kinds { type_column }
 
 fn suggest_for(sheet: Sheet) -> List<Suggestion> {
@@ -80,4 +80,8 @@ test "a zip code that's nearly as varied as the customers isn't taken for their 
   var text = "Customer,Street,Zip code"
   for row in 0..200 { text.add("\nc{row % 50},s{row % 50},z{row % 50 % 46}") }
   expect found_in(text) == ["customers: Customer > Street, Zip code"]
+}
+
+test "a few names in capitals don't change the suggestions" {
+  expect found_in(tea_shop_with_capitals()) == found_in(Sample.tea_shop.text)
 }

@@ -1,10 +1,23 @@
 // What the tests of several rules share.
+import ../samples/samples { Sample }
 import ./plan { Plan }
 import ./reading
 import ./sheet { Sheet }
 
 pub fn sheet_of(text: Str) -> Sheet {
   (reading.read(text) catch problem { panic("{problem.message()}") }).sheet
+}
+
+// The sample, with the email and the name of rows 9, 10 and 15 in capitals.
+pub fn tea_shop_with_capitals() -> Text {
+  var lines = Sample.tea_shop.text.lines().map(line => Text(line))
+  for row in [9, 10, 15] {
+    for customer in ["maya@example.com,Maya Okafor", "tom@example.com,Tom O'Brien"] {
+      lines[row] = lines[row].replace(customer, customer.upper_ascii())
+    }
+  }
+
+  lines.join("\n")
 }
 
 pub fn plan_of(width: Size, groups: List<(List<Size>, List<Size>)>) -> Plan {
