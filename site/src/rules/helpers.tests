@@ -53,3 +53,25 @@ pub fn generated_plan(wishes: [Wish]) -> Plan {
 
   plan
 }
+
+pub const misspelled_customers = """
+  Customer,City,Item
+  Ada Novak,Boston,tea
+  Ada Novak,Boston,cup
+  ada novak,boston,pot
+  Ada Novk,Boston,jug
+  Inés O'Brien,Salem,tea
+  Ines OBrien,Salem,cup
+  Sam Lee,Reno,tea
+  SAM LEE,Troy,cup
+  Sam Lea,Erie,pot
+  Bob Marsh,Austin,tea
+  Robert Marsh,Dallas,cup
+  """
+
+// Keys that are nearly the same, of which only the last three pairs are look-alikes.
+pub fn near_misses() -> Text {
+  keys =
+    "007|7|1.1|11|A-|A|Room 101|Room 102|Troy|Tory|TEA-01|tea 01|Acme, Inc.|ACME Inc|Salem|Slaem"
+  "Code\tShelf\n{keys.replace("|", "\ttop\n")}\ttop"
+}

@@ -48,3 +48,44 @@ test "cells of other kinds only match when they're equal" {
     for cell in ["-1.50", "2026-01-02 03:04:05", "true"] { expect gist(cell, kind) == cell }
   }
 }
+
+fn chars_of(text: Str) -> List<Char> { text.chars.list() }
+
+test "a slip is one letter, or one swap, in five letters or more" {
+  for (one, other, expected) in [
+    ("novak", "novk", true),
+    ("novak", "ovak", true),
+    ("novak", "novac", true),
+    ("salem", "slaem", true),
+    ("allen", "alen", true),
+    ("москва", "моска", true),
+    ("room101", "rooms101", true),
+    ("novak", "novak", false),
+    ("novak", "nov", false),
+    ("salem", "selam", false),
+    ("troy", "tory", false),
+    ("room101", "roam101", false),
+    ("rooms101", "rooms102", false),
+    ("rooms101", "rooms110", false),
+    ("rooms101", "rooms10", false),
+    ("rooms101", "rooms1o1", false),
+    ("rooms1", "room1s", false),
+    ("novak", "novak-", false),
+  ] {
+    expect (one, other, is_slip(chars_of(one), chars_of(other))) == (one, other, expected)
+    expect is_slip(chars_of(other), chars_of(one)) == expected
+  }
+}
+
+test "words that are a slip apart have a hash in common" {
+  var words: List<Text> = [""]
+  for _ in 0..5 {
+    words = [Text("")] + words.flat_map(word => ["{word}a", "{word}b", "{word}я"])
+  }
+
+  for one in words.map(word => chars_of(word)) {
+    for other in words.map(word => chars_of(word)).filter(it => is_slip(one, it)) {
+      expect slip_hashes(one).any(hash => slip_hashes(other).has(hash))
+    }
+  }
+}
