@@ -1,6 +1,5 @@
 import ./corrections { with_kinds }
-import ./doubts
-import ./helpers { Column, Value, Wish, generated_plan, generated_sheet, plan_of, sheet_of }
+import ./helpers { Column, Value, Wish, generated_plan, generated_sheet, plan_of, sheet_of, staged }
 import ./split { split }
 
 const orders = """
@@ -15,13 +14,6 @@ const orders = """
   """
 
 fn customers() -> Plan { plan_of(4, [([0], [1, 2, 3])]) }
-
-// A sheet after some fixes, as the page has it.
-fn staged(pasted: Sheet, fixes: List<Fix> = [], trims: Bool = true) -> Stages {
-  written = with_fixes(pasted, fixes, trims)
-  typed = with_kinds(written, List.filled(pasted.width(), none), doubts.in_sheet(pasted))
-  Stages { pasted, written, corrected: typed.sheet, kinds: typed.kinds }
-}
 
 test "columns that differ together are one question, with the commonest version first" {
   [ada, keyless, cy] = find_all(staged(sheet_of(orders)), customers()) else panic("there are three")

@@ -121,3 +121,22 @@ pub fn World.cards(self) -> Map<Row, Row> {
 
   cards
 }
+
+// The key that "Merge all" leaves in place of this one.
+pub fn World.after_merge_all(self, key: Row) -> Row {
+  if key.has("") or @apart.any(((a, b)) => all_match(a, b) and all_match(a, key)) { return key }
+  matching = @keys().filter(other => all_match(key, other))
+  foremost = matching.min_by(other => @rank(other)) else panic("a key matches itself")
+  if @agree(key, foremost) { foremost } else { key }
+}
+
+// The rows, once each has been given a new key.
+pub fn World.rekeyed(self, new_key: fn(Row) -> Row) -> List<Row> {
+  var rows = copy @sheet.rows
+  for edit row in rows {
+    key = new_key(@key_in(row))
+    for at, column in @group.key { row[column] = key[at] }
+  }
+
+  rows
+}
