@@ -7,6 +7,8 @@ import ./rules/discovery
 import ./rules/doubts
 import ./rules/dump { Dump }
 import ./rules/exceptions { Stages }
+import ./rules/look_alikes
+import ./rules/merging { Merges }
 import ./rules/plan { Plan }
 import ./rules/project { Decisions, Project, Source, Step }
 import ./rules/reading { Reading }
@@ -73,6 +75,10 @@ pub live column_names = @design.column_names
 pub live suggestions = discovery.suggest(@corrected, @column_names, @kinds)
 pub live unsettled = exceptions.find_all(@stages, @plan)
 
+// Each table's look-alikes, in the same order as the exceptions.
+pub live alike =
+  @plan.groups.reversed().map(group => look_alikes.find(@corrected, @kinds, group, []))
+
 // It's none while any row contradicts the plan. All the SQL comes from this.
 pub live finished = applied(@typed, @plan, @main_name, @headers)
 
@@ -118,10 +124,20 @@ pub fn restore(row: Size, column: Size) {
   set_fixes(@fixes.filter(it => it.row != row or it.column != column))
 }
 
-// One odd value can turn a whole column to text, which she needs to know.
+// `key` has the columns of the table whose keys these are.
+pub fn merge(key: [Size], merges: Merges) {
+  new_fixes = merging.merge(@stages, key, merges)
+  correct(@decisions.with_merge(@pasted.sheet, @column_doubts, @kinds, new_fixes))
+}
+
 fn set_fixes(take next: List<Fix>) {
+  correct(@decisions.with_fixes(@pasted.sheet, @column_doubts, next))
+}
+
+// One odd value can turn a whole column to text, which she needs to know.
+fn correct(take next: Decisions) {
   (kinds_before, chosen_before) = (copy @kinds, copy @chosen_kinds)
-  decide(@decisions.with_fixes(@pasted.sheet, @column_doubts, next))
+  decide(next)
   for column, kind in @kinds {
     if kind == kinds_before[column] { continue }
     news = if @chosen_kinds[column] == chosen_before[column] {

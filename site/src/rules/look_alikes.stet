@@ -11,6 +11,11 @@ pub data Pair { leader: Size, follower: Size }
 
 pub data LookAlikes { group: Group, keys: List<TableKey>, pairs: List<Pair> }
 
+// Stays the same while the follower has a card, and is no other card's.
+pub fn LookAlikes.id_of(self, pair: Pair) -> Text {
+  "{@group.color}~{@keys[pair.follower].rows[0]}"
+}
+
 pub fn find(sheet: Sheet, kinds: [Kind], group: Group, apart: [Apart]) -> LookAlikes {
   keys = keys_of(sheet, kinds, group)
   var search = Search { keys, apart: Set.of(apart), leaders: places(keys) }

@@ -2,7 +2,7 @@
 // Everything else that the page shows is worked out from these.
 import json { Json }
 import ./corrections { Fix }
-import ./kinds { Doubt, Kind, turns_round }
+import ./kinds { Doubt, Kind, turns_round, type_column }
 import ./names
 import ./plan { Plan }
 import ./sheet { Sheet }
@@ -80,6 +80,28 @@ pub fn Decisions.with_fixes(
     if turns_round(before.column(column), after.column(column), chosen, doubts[column]) {
       next.kinds[column] = Kind.text
     }
+  }
+
+  next
+}
+
+// A merge may take away the one cell that kept its column text. If another kind would make one
+// value of two cells, such as 1 and 1.0, the column stays text, since she didn't ask to merge
+// those.
+pub fn Decisions.with_merge(
+  self,
+  pasted: Sheet,
+  doubts: [List<Doubt>],
+  kinds_before: [Kind],
+  merge: [Fix],
+) -> Decisions {
+  var next = @with_fixes(pasted, doubts, @fixes + merge)
+  written = corrections.with_fixes(pasted, next.fixes, @trims)
+  for column in Set.of(merge.map(fix => fix.column)) {
+    if kinds_before[column] != :text { continue }
+    cells = written.column(column)
+    typed = type_column(cells, next.kinds[column], doubts: doubts[column])
+    if Set.of(typed.cells).size < Set.of(cells).size { next.kinds[column] = Kind.text }
   }
 
   next

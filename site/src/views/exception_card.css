@@ -1,7 +1,7 @@
 .card { display: flex; flex-wrap: wrap; gap: 0.45rem 1rem; padding: 0.85rem 1rem }
 .card[aria-current="true"] { border-color: var(--tint); box-shadow: 0 0 0 1px var(--tint) }
 small.identifier { color: var(--tint); font-weight: 600 }
-h2 { width: 100%; font-size: 0.95rem; font-weight: 400; line-height: 1.5; overflow-wrap: anywhere }
+h2, h3 { width: 100%; font-size: 0.95rem; font-weight: 400; line-height: 1.5; overflow-wrap: anywhere }
 .no-vote { width: 100%; margin: 0; font-size: 0.825rem }
 .link { max-width: 100%; font-size: 0.825rem; text-align: start; white-space: normal }
 

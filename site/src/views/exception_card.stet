@@ -1,6 +1,8 @@
-// One exception, with the ways to settle it.
+// One exception or one look-alike, with the ways to settle it.
 import ../rules/exceptions { Exception, Version, fill }
+import ../rules/plan { Group }
 import ../rules/sheet { pick }
+import ../rules/table_keys { TableKey }
 import ../state
 import ./cells { tint }
 import ./column_list { ColumnList }
@@ -71,7 +73,7 @@ view Disagreement(exception: Exception, on.ask: Question) {
     <VersionLine version={version}>
       <button
         class="small ghost"
-        aria-label="Give {spoken(version)} its own key"
+        aria-label="Give {spoken(version.values)} its own key"
         data-tip="These rows are about something else, which needs its own key"
         on.click={on.ask(:new_key(version.rows))}
       >
@@ -79,7 +81,7 @@ view Disagreement(exception: Exception, on.ask: Question) {
       </button>
       <button
         class="small"
-        aria-label="Keep {spoken(version)}"
+        aria-label="Keep {spoken(version.values)}"
         data-tip="Change the other rows to this"
         on.click={state.fix(exception.keep(version, state.written))}
       >
@@ -128,7 +130,7 @@ view MissingKey(exception: Exception, on.ask: Question) {
 view VersionLine(version: Version, children: view()) {
   <div class="version">
     <div class="says">
-      <b>{spoken(version)}</b>
+      <b>{spoken(version.values)}</b>
       <small class="muted">{row_numbers(version.rows)}</small>
     </div>
     children()
@@ -147,10 +149,52 @@ view Ask(title: Str, rows: [Size], columns: [Size], is_new_key: Bool = false, on
   />
 }
 
-fn spoken(version: Version) -> Text {
-  version.values
-    .map(value => if value.is_empty() { Text("(empty)") } else { copy value })
-    .join(" · ")
+pub view LookAlikeCard(
+  group: Group,
+  leader: TableKey,
+  follower: TableKey,
+  is_current: Bool,
+  on.select,
+) {
+  <li
+    class="card tint-{tint(group.color)}"
+    aria-current={is_current}
+    on.click={on.select()}
+    on.focusin={on.select()}
+  >
+    <h3><strong>{follower.label()}</strong> " looks like " <strong>{leader.label()}</strong></h3>
+    <Spelling group={group} kept={leader} other={follower}/>
+    <Spelling group={group} kept={follower} other={leader}/>
+  </li>
+}
+
+view Spelling(group: Group, kept: TableKey, other: TableKey) {
+  live versions = kept.rows.group_by(row => pick(state.corrected.rows[row], group.members)).keys()
+
+  <div class="version">
+    <div class="says">
+      <b>{kept.label()}</b>
+      for at, values in @versions.first_items(versions_shown) key at {
+        <small>{spoken(values)}</small>
+      }
+      if @versions.size > versions_shown {
+        <small>"and {(@versions.size - versions_shown).with_commas()} more"</small>
+      }
+      <small class="muted">{row_numbers(kept.rows)}</small>
+    </div>
+    <button
+      class="small"
+      aria-label="Keep {kept.label()} over {other.label()}"
+      data-tip="Write this key to {row_numbers(other.rows)}"
+      on.click={state.merge(group.key, Map.of_pairs([(copy other.cells, copy kept.cells)]))}
+    >
+      "Keep this"
+    </button>
+  </div>
+}
+
+fn spoken(values: [Text]) -> Text {
+  values.map(value => if value.is_empty() { Text("(empty)") } else { copy value }).join(" · ")
 }
 
 fn row_numbers(rows: [Size]) -> Text {

@@ -1,8 +1,9 @@
-// The fourth step, where the rows that contradict the split are settled.
+// The fourth step, where the rows that contradict the split are settled, and look-alikes merged.
 import icons { Icon }
 import ../rules/exceptions
 import ../state
 import ./exception_card { ExceptionCard }
+import ./look_alike_list { LookAlikeGrid, LookAlikeList }
 import ./sheet_grid { ExceptionGrid, SheetGrid }
 import ./workbench { NextButton, Workbench }
 
@@ -12,8 +13,10 @@ pub view ExceptionsStep() {
   var chosen = ""
 
   live open = state.unsettled
-  live current =
-    @open.get(@open.find_where(exception => exception.id() == @chosen) else 0).map(it => copy it)
+  live card_ids = @open.map(exception => exception.id())
+    + state.alike.flat_map(found => found.pairs.map(pair => found.id_of(pair)))
+  live current_id = if @card_ids.has(@chosen) { @chosen } else { @card_ids.first() else "" }
+  live current = @open.first_where(exception => exception.id() == @current_id).map(it => copy it)
   live clear_count = @open.count(exception => exception.has_majority())
 
   <Workbench
@@ -40,7 +43,7 @@ pub view ExceptionsStep() {
       for exception in @open.first_items(cards_shown) key exception.id() {
         <ExceptionCard
           exception={exception}
-          is_current={@current?.id() == exception.id()}
+          is_current={@current_id == exception.id()}
           on.select={@chosen = exception.id()}
         />
       }
@@ -50,10 +53,15 @@ pub view ExceptionsStep() {
         "There are {(@open.size - cards_shown).with_commas()} more. So many may mean that a table has a column that isn't its own."
       </p>
     }
+    for found in state.alike key found.group.color {
+      <LookAlikeList found={found} current_id={@current_id} on.select={@chosen = value}/>
+    }
     <Corrections/>
     view preview() {
       if @current is some(exception) {
         <ExceptionGrid key={exception.id()} exception={exception}/>
+      } else {
+        <LookAlikeGrid key={@current_id} id={@current_id}/>
       }
       <SheetGrid/>
     }

@@ -1,5 +1,7 @@
 import test_tabs { BrowserTab, css, role }
-import ./helpers { edit_cell, make_table, shown_cells, shown_column, with_sample, with_sheet }
+import ./helpers {
+  edit_cell, make_table, questions, shown_cells, shown_column, with_sample, with_sheet,
+}
 
 with test_tabs
 
@@ -8,8 +10,6 @@ fn at_exceptions(sample: Str) -> BrowserTab {
   for button in ["Find the tables", "Accept all", "Check every row"] { tab.click(button) }
   tab
 }
-
-fn questions(tab: BrowserTab) -> List<Text> { tab.texts(css(".exceptions > li > h2")) }
 
 fn corrections(tab: BrowserTab) -> List<Text> { tab.texts(css(".corrections p")) }
 

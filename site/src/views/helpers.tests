@@ -41,3 +41,18 @@ pub fn edit_cell(tab: BrowserTab, row: Int, column: Str, value: Str) {
 pub fn shown_column(tab: BrowserTab, column: Int) -> List<Text> {
   tab.texts(css("[aria-label='The sheet'] td:nth-child({column + 1}) .value"))
 }
+
+// At the Exceptions step, with a table that has the key Customer and holds City.
+pub fn with_customers(sheet: Str) -> BrowserTab {
+  tab = with_sheet(sheet)
+  make_table(tab, "customer", ["city"])
+  tab.click("Check every row")
+  tab
+}
+
+pub fn questions(tab: BrowserTab) -> List<Text> { tab.texts(css(".exceptions > li > h2")) }
+
+pub fn look_alike_cards(tab: BrowserTab) -> List<Text> { tab.texts(css(".look-alikes h3")) }
+
+// The places of the cells that have been corrected.
+pub fn corrected_cells(tab: BrowserTab) -> List<Text> { tab.texts(css(".corrections small")) }

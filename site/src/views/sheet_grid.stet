@@ -33,17 +33,23 @@ pub view SheetGrid() {
 
 // The rows of one exception, with the odd ones and the columns in question first.
 pub view ExceptionGrid(exception: Exception) {
-  live rows = exception.versions.reversed()
-    .flat_map(version => version.rows.map(at => cells.numbered(at, state.corrected.rows[at])))
-  live leading = exception.group.key + exception.columns
-  live order = @leading + state.corrected.all_columns().filter(column => not @leading.has(column))
+  <RowsInQuestion
+    positions={exception.versions.reversed().flat_map(version => copy version.rows)}
+    leading={exception.group.key + exception.columns}
+    subject="exception"
+  />
+}
+
+pub view RowsInQuestion(positions: [Size], leading: [Size], subject: Str) {
+  live rows = positions.map(at => cells.numbered(at, state.corrected.rows[at]))
+  live order = leading + state.corrected.all_columns().filter(column => not leading.has(column))
   live table = data_table.table(@rows, row => "{row.number}", columns_in(@order), is_paged: false)
 
   <section class="sheet in-question" aria-label="The rows in question">
     <header>
       <h2>"The rows in question"</h2>
       <small class="muted">
-        "{@rows.size.with_noun("row", "rows")}, for the outlined exception."
+        "{@rows.size.with_noun("row", "rows")}, for the outlined {subject}."
       </small>
     </header>
     <EditableRows table={@table} order={@order} label="Rows in question"/>

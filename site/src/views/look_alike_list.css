@@ -1,0 +1,5 @@
+section, ul { --gap: 0.75rem; margin: 0; padding: 0; outline: none; list-style: none }
+h2 { font-size: 1rem }
+p { margin: -0.5rem 0 0; font-size: 0.875rem }
+.merge-all { flex-wrap: nowrap }
+.merge-all button { flex: none }

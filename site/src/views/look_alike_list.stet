@@ -1,0 +1,71 @@
+// One table's look-alikes, on the Exceptions step.
+import icons { Icon }
+import ../rules/look_alikes { LookAlikes }
+import ../rules/merging
+import ../state
+import ./cells { tint }
+import ./exception_card { LookAlikeCard }
+import ./sheet_grid { RowsInQuestion }
+
+const cards_at_a_time = 25
+
+pub view LookAlikeList(found: LookAlikes, current_id: Str, on.select: Text) {
+  var shown = cards_at_a_time
+
+  live sure = merging.sure_merges(found.keys, found.group.key, state.kinds, [])
+
+  if found.pairs.is_empty() { return }
+
+  name = state.design.table_of(state.plan.find(found.group.key)).name
+
+  <section class="look-alikes stack tint-{tint(found.group.color)}" tabindex="-1">
+    <h2>
+      "{found.pairs.size.with_noun("look-alike", "look-alikes")} in "
+      <code class="column">{name}</code>
+    </h2>
+    <p class="muted">"Each may be one thing spelled two ways. The split doesn't wait for them."</p>
+    if not @sure.is_empty() {
+      <div class="row merge-all">
+        <button aria-label="Merge all in {name}" on.click={state.merge(found.group.key, @sure)}>
+          <Icon name={icons.merge}/>
+          "Merge all"
+        </button>
+        <small class="muted">
+          "Merges {@sure.size.with_noun("key", "keys")}, where only capitals, accents, spaces or marks differ."
+        </small>
+      </div>
+    }
+    <ul class="stack" tabindex="-1">
+      for pair in found.pairs.first_items(@shown) key found.id_of(pair) {
+        id = found.id_of(pair)
+        <LookAlikeCard
+          group={found.group}
+          leader={found.keys[pair.leader]}
+          follower={found.keys[pair.follower]}
+          is_current={id == current_id}
+          on.select={on.select(id)}
+        />
+      }
+    </ul>
+    // She may leave a card unanswered, so those after it can't wait for it to go.
+    if found.pairs.size > @shown {
+      <div>
+        <button class="link" on.click={@shown += cards_at_a_time}>
+          "Show {min(found.pairs.size - @shown, cards_at_a_time)} more"
+        </button>
+      </div>
+    }
+  </section>
+}
+
+// The rows of the card that has this id, with the follower's first.
+pub view LookAlikeGrid(id: Str) {
+  for found in state.alike key found.group.color {
+    pair = found.pairs.first_where(it => found.id_of(it) == id) else continue
+    <RowsInQuestion
+      positions={found.keys[pair.follower].rows + found.keys[pair.leader].rows}
+      leading={found.group.columns()}
+      subject="look-alike"
+    />
+  }
+}

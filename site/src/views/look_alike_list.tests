@@ -1,0 +1,132 @@
+import test_tabs { BrowserTab, css, role }
+import ../rules/helpers as sheets { misspelled_customers, near_misses, tea_shop_with_capitals }
+import ../samples/samples { Sample }
+import ./helpers {
+  corrected_cells, edit_cell, look_alike_cards, make_table, questions, shown_column, with_customers,
+  with_sheet,
+}
+
+with test_tabs
+
+const merge_all = "Merge all in customers"
+
+// The count that each table's "Merge all" gives.
+fn offers(tab: BrowserTab) -> List<Text> {
+  tab.texts(css(".merge-all small")).map(text => Text(text.cut_text(", where").0))
+}
+
+fn with_all_accepted(sheet: Str) -> BrowserTab {
+  tab = with_sheet(sheet)
+  for button in ["Find the tables", "Accept all", "Check every row"] { tab.click(button) }
+  tab
+}
+
+fn expect_four_cards(tab: BrowserTab) {
+  expect look_alike_cards(tab) == [
+    "ada novak looks like Ada Novak",
+    "Ada Novk looks like Ada Novak",
+    "Ines OBrien looks like Inés O'Brien",
+    "SAM LEE looks like Sam Lee",
+  ]
+  expect questions(tab) == [] and corrected_cells(tab) == [] and offers(tab) == ["Merges 2 keys"]
+}
+
+test "a card shows both keys with their rows and values, and doesn't block the split" {
+  tab = with_customers(misspelled_customers)
+  expect_four_cards(tab)
+  expect tab.texts(css(".look-alikes li:first-child .says > *"))
+    == ["Ada Novak", "Boston", "rows 1, 2", "ada novak", "boston", "row 3"]
+  expect tab.texts(css(".in-question td.row-number")) == ["3", "1", "2"]
+  tab.click(css(".look-alikes li:last-child h3"))
+  expect tab.texts(css(".in-question td.row-number")) == ["8", "7"]
+
+  tab.click("Apply the split")
+  expect tab.texts(css(".order .number")) == ["10 rows", "11 rows"]
+}
+
+test "Merge all can raise an exception, in which the moved row has no vote, and takes one Undo" {
+  tab = with_customers(misspelled_customers)
+  tab.click(merge_all)
+  expect corrected_cells(tab) == ["row 3, customer", "row 6, customer"] and offers(tab) == []
+  expect look_alike_cards(tab) == ["Ada Novk looks like Ada Novak", "SAM LEE looks like Sam Lee"]
+  expect questions(tab) == ["Ada Novak has 2 versions of city"]
+  expect tab.texts(css(".no-vote")) == ["No vote for row 3, whose key was changed."]
+  expect tab.is_disabled("Apply the split")
+
+  tab.click("Undo")
+  expect_four_cards(tab)
+  for button in ["Redo", "Keep Boston", "Apply the split"] { tab.click(button) }
+  expect tab.texts(css(".order .number")) == ["8 rows", "11 rows"]
+}
+
+test "the rarer spelling can be kept, and the cards follow the corrected sheet" {
+  tab = with_customers(misspelled_customers)
+  tab.click("Keep Ada Novk over Ada Novak")
+  expect corrected_cells(tab) == ["row 1, customer", "row 2, customer"]
+  expect shown_column(tab, 1)[..4] == ["Ada Novk", "Ada Novk", "ada novak", "Ada Novk"]
+  expect look_alike_cards(tab)[0] == "ada novak looks like Ada Novk"
+
+  tab.click("Put back row 2, customer")
+  expect look_alike_cards(tab)[0] == "Ada Novak looks like Ada Novk"
+  edit_cell(tab, 9, "city", "reno")
+  expect look_alike_cards(tab).last() == "Sam Lea looks like Sam Lee"
+}
+
+test "codes that are nearly the same get no card" {
+  tab = with_sheet(near_misses())
+  make_table(tab, "code", ["shelf"])
+  tab.click("Check every row")
+  expect look_alike_cards(tab)
+    == ["tea 01 looks like TEA-01", "ACME Inc looks like Acme, Inc.", "Slaem looks like Salem"]
+  expect offers(tab) == ["Merges 2 keys"]
+}
+
+test "neither sample has a look-alike" {
+  expect look_alike_cards(with_all_accepted(each(Sample.all).text)) == []
+}
+
+test "merging keys of two columns corrects only the cell that differs" {
+  row_9 = "0114,R1,Raku firing,Saturday,Amir Nasser,amir@example.org"
+  tab = with_all_accepted(Sample.pottery.text.replace("{row_9},Member", "{row_9},member"))
+  expect tab.texts(css(".look-alikes h2")) == ["1 look-alike in class_fees"]
+  expect look_alike_cards(tab) == ["R1 + member looks like R1 + Member"]
+  tab.click("Keep R1 + Member over R1 + member")
+  expect corrected_cells(tab) == ["row 9, rate"] and look_alike_cards(tab) == []
+}
+
+test "the tea shop with some names in capitals ends as the sample does" {
+  tab = with_all_accepted(tea_shop_with_capitals())
+  expect tab.texts(css(".look-alikes h2")) == ["2 look-alikes in customers"]
+  tab.click(merge_all)
+  expect corrected_cells(tab) == [9, 10, 15].map(row => "row {row}, customer_email")
+
+  last_steps = ["Go with the majority", "Apply the split", "Download the corrected sheet as CSV"]
+  for button in last_steps { tab.click(button) }
+  sample = test_tabs.open_tab("/", browser: "other")
+  for button in ["Tea shop orders", "Find the tables", "Accept all", "Check every row"] {
+    sample.click(button)
+  }
+
+  for button in last_steps { sample.click(button) }
+  expect tab.downloads().size == 1 and tab.downloads() == sample.downloads()
+}
+
+test "merging away a column's only odd cell doesn't make one key of 1 and 1.0" {
+  tab = with_customers("Customer,City\n1,Ayr\n1.0,Ayr\n20,Ely\n2 0,Ely")
+  tab.click(each(merge_all, "Keep 20 over 2 0"))
+  expect shown_column(tab, 1) == ["1", "1.0", "20", "20"]
+}
+
+test "a merge may change its column's type if that unites nothing else" {
+  tab = with_customers("Customer,City\n1,Ayr\n20,Ely\n2 0,Ely")
+  tab.click(merge_all)
+  expect tab.is_visible("customer is now read as whole numbers.")
+}
+
+test "cards that are left unanswered don't hide the later ones" {
+  rows = List.filled_by(30, at => "\nc{at},Ayr\nC{at},Ely")
+  tab = with_customers("Customer,City{rows.join("")}")
+  expect look_alike_cards(tab).size == 25
+  tab.click("Show 5 more")
+  expect look_alike_cards(tab).last() == "C29 looks like c29"
+}
