@@ -24,12 +24,29 @@ test "Undo goes back to the step where the decision was made" {
 
 test "saved decisions that don't suit their sheet are dropped" {
   tab = with_sample("Tea shop orders")
+  tab.click("Find the tables")
   saved = tab.stored(:local, "project") else panic("it was saved")
-  damaged = saved.replace(`"fixes":[]`, `"fixes":[{"row":99,"column":0,"value":"x"}]`)
+  (field, entry) = each(
+    ("fixes", `{"row":99,"column":0,"value":"x"}`),
+    ("differences", `{"columns":[99],"one":["a"],"other":["A"]}`),
+    ("differences", `{"columns":[2],"one":["a","b"],"other":["A"]}`),
+  )
+  damaged = saved.replace("\"{field}\":[]", "\"{field}\":[{entry}]")
   expect damaged != saved
   tab.store(:local, "project", damaged)
   tab.reload()
   expect tab.is_visible("Check the columns")
+}
+
+test "work that was saved before there were look-alikes still opens" {
+  tab = with_sample("Tea shop orders")
+  for button in ["Find the tables", "Accept all", "Check every row"] { tab.click(button) }
+  saved = tab.stored(:local, "project") else panic("it was saved")
+  older = saved.replace(`,"differences":[]`, "")
+  expect older != saved
+  tab.store(:local, "project", older)
+  tab.reload()
+  expect tab.is_visible("3 left to settle")
 }
 
 test "every step fits a phone" {

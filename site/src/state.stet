@@ -3,17 +3,19 @@ import storage
 import extra/undo
 import widgets/toasts
 import ./rules/corrections { Fix, TypedSheet }
+import ./rules/differences { Difference }
 import ./rules/discovery
 import ./rules/doubts
 import ./rules/dump { Dump }
 import ./rules/exceptions { Stages }
-import ./rules/look_alikes
+import ./rules/look_alikes { LookAlikes }
 import ./rules/merging { Merges }
-import ./rules/plan { Plan }
+import ./rules/plan { Group, Plan }
 import ./rules/project { Decisions, Project, Source, Step }
 import ./rules/reading { Reading }
 import ./rules/schema { Schema }
 import ./rules/sheet { Sheet }
+import ./rules/table_keys { Apart }
 import ./samples/samples { first_main_name }
 
 var history = undo.History<Decisions>.new(max_steps: 200)
@@ -51,6 +53,7 @@ live trims = @decisions.trims
 pub live chosen_kinds = @decisions.kinds
 live main_name = @decisions.main_name
 live headers = @decisions.headers
+pub live called_different = @decisions.differences
 
 pub live column_doubts = doubts.in_sheet(@pasted.sheet)
 
@@ -76,8 +79,15 @@ pub live suggestions = discovery.suggest(@corrected, @column_names, @kinds)
 pub live unsettled = exceptions.find_all(@stages, @plan)
 
 // Each table's look-alikes, in the same order as the exceptions.
-pub live alike =
-  @plan.groups.reversed().map(group => look_alikes.find(@corrected, @kinds, group, []))
+pub live alike = @plan.groups.reversed().map(group => look_alikes_in(group))
+
+pub fn look_alikes_in(group: Group) -> LookAlikes {
+  look_alikes.find(@corrected, @kinds, group, apart_in(group))
+}
+
+pub fn apart_in(group: Group) -> List<Apart> {
+  differences.apart_in(@called_different, group.key, @stages, @trims)
+}
 
 // It's none while any row contradicts the plan. All the SQL comes from this.
 pub live finished = applied(@typed, @plan, @main_name, @headers)
@@ -148,6 +158,14 @@ fn correct(take next: Decisions) {
 
     toasts.show("{@column_names[column]} {news}.", kind: :warning)
   }
+}
+
+pub fn call_different(take difference: Difference) {
+  decide(Decisions { ..@decisions, differences: @called_different + [difference] })
+}
+
+pub fn ask_again(difference: Difference) {
+  decide(Decisions { ..@decisions, differences: @called_different.filter(it => it != difference) })
 }
 
 pub fn undo_last() {

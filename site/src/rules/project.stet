@@ -2,6 +2,7 @@
 // Everything else that the page shows is worked out from these.
 import json { Json }
 import ./corrections { Fix }
+import ./differences { Difference }
 import ./kinds { Doubt, Kind, turns_round, type_column }
 import ./names
 import ./plan { Plan }
@@ -28,6 +29,7 @@ pub data Decisions is Json {
   fixes: List<Fix>,
   plan: Plan,
   main_name: Text,
+  differences: List<Difference> = [],
 }
 
 pub data Project is Json { source: Source, decisions: Decisions }
@@ -57,11 +59,13 @@ pub fn Decisions.suit(self, sheet: Sheet) -> Bool {
     == (@headers.size == sheet.headers.size
       and @kinds.size == sheet.headers.size
       and @plan.width == sheet.headers.size
+      and (every difference in @differences { difference.suits(sheet.headers.size) })
       and every fix in @fixes {
         fix.row < sheet.rows.size and fix.column < sheet.rows[fix.row].size
       })
 
   [@headers.size, @kinds.size, @plan.width].all(width => width == sheet.width())
+    and @differences.all(difference => difference.suits(sheet.width()))
     and @fixes.all(fix => fix.row < sheet.rows.size and fix.column < sheet.width())
 }
 

@@ -1,4 +1,5 @@
 // One exception or one look-alike, with the ways to settle it.
+import ../rules/differences { Difference }
 import ../rules/exceptions { Exception, Version, fill }
 import ../rules/plan { Group }
 import ../rules/sheet { pick }
@@ -165,6 +166,15 @@ pub view LookAlikeCard(
     <h3><strong>{follower.label()}</strong> " looks like " <strong>{leader.label()}</strong></h3>
     <Spelling group={group} kept={leader} other={follower}/>
     <Spelling group={group} kept={follower} other={leader}/>
+    <button
+      class="link"
+      aria-label="They're different: {follower.label()} and {leader.label()}"
+      on.click={state.call_different(
+        Difference.between(follower, leader, group.key, state.written)
+      )}
+    >
+      "They're different"
+    </button>
   </li>
 }
 

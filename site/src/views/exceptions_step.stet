@@ -56,6 +56,7 @@ pub view ExceptionsStep() {
     for found in state.alike key found.group.color {
       <LookAlikeList found={found} current_id={@current_id} on.select={@chosen = value}/>
     }
+    <Differences/>
     <Corrections/>
     view preview() {
       if @current is some(exception) {
@@ -76,6 +77,35 @@ pub view ExceptionsStep() {
 
 fn follow_majority() {
   state.fix(exceptions.follow_majority(state.stages, state.plan))
+}
+
+// Undo's history ends with a reload, so each of these answers can be taken back by itself.
+view Differences() {
+  live listed = state.called_different.filter(it => state.plan.find(it.columns) is not none)
+
+  if @listed.is_empty() { return }
+
+  <h2>"{@listed.size.with_noun("pair", "pairs")} called different"</h2>
+  <ul class="differences card">
+    for at, difference in @listed key at {
+      pair = "{difference.one.join(" + ")} and {difference.other.join(" + ")}"
+      <li>
+        <div>
+          <small class="muted">
+            {state.design.table_of(state.plan.find(difference.columns)).name}
+          </small>
+          <p>{pair}</p>
+        </div>
+        <button
+          class="ghost small"
+          aria-label="Ask again about {pair}"
+          on.click={state.ask_again(difference)}
+        >
+          "Ask again"
+        </button>
+      </li>
+    }
+  </ul>
 }
 
 // Every cell that no longer has what was pasted, each of which can be put back.

@@ -21,10 +21,11 @@ pub fn pick_column(tab: BrowserTab, field: Str, column: Str) {
   tab.click(role(:option, column))
 }
 
-pub fn make_table(tab: BrowserTab, key: Str, members: List<Text>) {
+pub fn make_table(tab: BrowserTab, key: Str, members: List<Text>, second_key: Str? = none) {
   tab.click(role(:tab, "Tables"))
   tab.click("Make your own")
   pick_column(tab, "Key", key)
+  if second_key is some(column) { pick_column(tab, "Key", column) }
   tab.press("tab")
   for member in members { pick_column(tab, "Other columns", member) }
   tab.press("tab")

@@ -12,7 +12,8 @@ const cards_at_a_time = 25
 pub view LookAlikeList(found: LookAlikes, current_id: Str, on.select: Text) {
   var shown = cards_at_a_time
 
-  live sure = merging.sure_merges(found.keys, found.group.key, state.kinds, [])
+  live sure =
+    merging.sure_merges(found.keys, found.group.key, state.kinds, state.apart_in(found.group))
 
   if found.pairs.is_empty() { return }
 

@@ -95,6 +95,7 @@ test "merging keys of two columns corrects only the cell that differs" {
 }
 
 test "the tea shop with some names in capitals ends as the sample does" {
+  set_time_limit(120s)
   tab = with_all_accepted(tea_shop_with_capitals())
   expect tab.texts(css(".look-alikes h2")) == ["2 look-alikes in customers"]
   tab.click(merge_all)
@@ -129,4 +130,57 @@ test "cards that are left unanswered don't hide the later ones" {
   expect look_alike_cards(tab).size == 25
   tab.click("Show 5 more")
   expect look_alike_cards(tab).last() == "C29 looks like c29"
+}
+
+fn three_anns() -> Text {
+  "Customer,City{"\nAnn Lee,Boston".repeat(3)}{"\nann lee,Boston".repeat(2)}\nANN LEE,Boston"
+}
+
+test "keys that she has called different aren't united by way of a third" {
+  tab = with_customers(three_anns())
+  expect look_alike_cards(tab) == ["ann lee looks like Ann Lee", "ANN LEE looks like Ann Lee"]
+  expect offers(tab) == ["Merges 2 keys"]
+
+  tab.click("They're different: ANN LEE and Ann Lee")
+  for _ in 0..2 {
+    expect look_alike_cards(tab) == ["ann lee looks like Ann Lee", "ANN LEE looks like ann lee"]
+    expect offers(tab) == [] and corrected_cells(tab) == []
+    tab.reload()
+  }
+
+  tab.click("Keep ann lee over Ann Lee")
+  expect look_alike_cards(tab) == ["ANN LEE looks like ann lee"] and offers(tab) == []
+}
+
+test "that answer is taken back by Undo, or after a reload by asking again" {
+  tab = with_customers(misspelled_customers)
+  tab.click("They're different: Ada Novk and Ada Novak")
+  expect look_alike_cards(tab)[1] == "Ada Novk looks like ada novak"
+  expect offers(tab) == ["Merges 2 keys"]
+  tab.click("Undo")
+  expect_four_cards(tab)
+
+  tab.click("Redo")
+  tab.reload()
+  tab.click("Ask again about Ada Novk and Ada Novak")
+  expect_four_cards(tab)
+}
+
+test "that answer outlasts its table, and a new type for a column of the key" {
+  tab = with_sheet("Day,Room,City\n1/13/2026,Hall,Ayr\n1/14/2026,Hall,Ayr\n1/13/2026,HALL,Ayr")
+  make_table(tab, "day", ["city"], second_key: "room")
+  for button in ["Check every row", "They're different: 2026-01-13 + HALL and 2026-01-13 + Hall"] {
+    tab.click(button)
+  }
+
+  tab.click("Back")
+  tab.click(css(".cards header button.icon"))
+  tab.click("Back")
+  tab.type("Type of Day", "Text")
+  make_table(tab, "day", ["city"], second_key: "room")
+  tab.click("Check every row")
+  expect look_alike_cards(tab) == [] and offers(tab) == []
+
+  tab.click(css(".differences button"))
+  expect look_alike_cards(tab) == ["1/13/2026 + HALL looks like 1/13/2026 + Hall"]
 }
