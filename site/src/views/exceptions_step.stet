@@ -3,7 +3,7 @@ import icons { Icon }
 import ../rules/exceptions
 import ../state
 import ./exception_card { ExceptionCard }
-import ./look_alike_list { LookAlikeGrid, LookAlikeList }
+import ./look_alike_list { LookAlikeGrid, LookAlikeLists }
 import ./sheet_grid { ExceptionGrid, SheetGrid }
 import ./workbench { NextButton, Workbench }
 
@@ -53,9 +53,7 @@ pub view ExceptionsStep() {
         "There are {(@open.size - cards_shown).with_commas()} more. So many may mean that a table has a column that isn't its own."
       </p>
     }
-    for found in state.alike key found.group.color {
-      <LookAlikeList found={found} current_id={@current_id} on.select={@chosen = value}/>
-    }
+    <LookAlikeLists current_id={@current_id} on.select={@chosen = value}/>
     <Differences/>
     <Corrections/>
     view preview() {

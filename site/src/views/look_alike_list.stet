@@ -1,4 +1,4 @@
-// One table's look-alikes, on the Exceptions step.
+// Each table's look-alikes on the Exceptions step, and the way back to them.
 import icons { Icon }
 import ../rules/look_alikes { LookAlikes }
 import ../rules/merging
@@ -9,7 +9,34 @@ import ./sheet_grid { RowsInQuestion }
 
 const cards_at_a_time = 25
 
-pub view LookAlikeList(found: LookAlikes, current_id: Str, on.select: Text) {
+// Whether she has come back for the look-alikes, and hasn't yet been shown them.
+var are_wanted = false
+
+pub view LookAlikeLists(current_id: Str, on.select: Text) {
+  task reveal_if_wanted {
+    if not @are_wanted { return }
+    @are_wanted = false
+
+    // Every step first opens at its top.
+    await next_draw()
+    Window.scroll_into_view("look-alikes")
+    Window.focus("look-alikes")
+  }
+
+  <section
+    id="look-alikes"
+    class="stack"
+    aria-label="Look-alikes"
+    tabindex="-1"
+    hidden={state.alike.all(found => found.pairs.is_empty())}
+  >
+    for found in state.alike key found.group.color {
+      <LookAlikeList found={found} current_id={current_id} on.select={on.select(value)}/>
+    }
+  </section>
+}
+
+view LookAlikeList(found: LookAlikes, current_id: Str, on.select: Text) {
   var shown = cards_at_a_time
 
   live sure =
@@ -57,6 +84,25 @@ pub view LookAlikeList(found: LookAlikes, current_id: Str, on.select: Text) {
       </div>
     }
   </section>
+}
+
+pub view Unanswered() {
+  count = state.alike.sum(found => found.pairs.size)
+
+  if count == 0 { return }
+
+  <div class="alert warning unanswered" role="status">
+    <span>"{count.with_noun("look-alike is", "look-alikes are")} unanswered."</span>
+    <button
+      class="link"
+      on.click={
+        @are_wanted = true
+        state.go_to(:exceptions)
+      }
+    >
+      "Go to the look-alikes"
+    </button>
+  </div>
 }
 
 // The rows of the card that has this id, with the follower's first.

@@ -184,3 +184,51 @@ test "that answer outlasts its table, and a new type for a column of the key" {
   tab.click(css(".differences button"))
   expect look_alike_cards(tab) == ["1/13/2026 + HALL looks like 1/13/2026 + Hall"]
 }
+
+test "the SQL step counts those that are unanswered, and leads back to them" {
+  set_time_limit(120s)
+  tab = with_customers(misspelled_customers)
+  tab.click("Apply the split")
+  expect tab.is_visible("4 look-alikes are unanswered.")
+  tab.click("Go to the look-alikes")
+  expect tab.is_focused(css("#look-alikes"))
+
+  for button in [merge_all, "They're different: SAM LEE and Sam Lee"] { tab.click(button) }
+  tab.click(role(:tab, "SQL"))
+  expect tab.is_visible("Not yet") and tab.is_visible("1 look-alike is unanswered.")
+
+  for button in ["Go to the look-alikes", "Keep Ada Novak over Ada Novk"] { tab.click(button) }
+  tab.click(role(:tab, "SQL"))
+  expect tab.count(css(".unanswered")) == 0
+}
+
+test "on a phone, the way back shows the look-alikes, though the exceptions come first" {
+  set_time_limit(120s)
+  tab = with_all_accepted(tea_shop_with_capitals())
+  tab.resize(375, 740)
+  tab.click(role(:tab, "SQL"))
+  tab.click("Go to the look-alikes")
+  expect 0.0 <= tab.bounding_box(css(".look-alikes h2")).y < 500.0
+  expect not tab.overflows_horizontally(css("html"))
+}
+
+test "a table's card counts its look-alikes, and doesn't say Always" {
+  set_time_limit(120s)
+  tab = with_customers(three_anns())
+  tab.click("Back")
+  expect tab.texts(css(".evidence .badge")) == ["2 look-alikes"]
+  edit_cell(tab, 1, "city", "Troy")
+  expect tab.texts(css(".evidence .badge")) == ["1 exception", "2 look-alikes"]
+  for button in ["Undo", "Check every row", merge_all, "Back"] { tab.click(button) }
+  expect tab.texts(css(".evidence .badge")) == ["Always"]
+}
+
+test "the cards can be answered one after another by keyboard" {
+  set_time_limit(120s)
+  tab = with_customers(three_anns().replace("ANN LEE,Boston", "ANN LEE,Troy"))
+  tab.press_in("Keep Ann Lee over ann lee", "enter")
+  tab.press("tab")
+  expect tab.is_focused("Keep Ann Lee over ANN LEE")
+  for key in ["tab", "tab", "enter"] { tab.press(key) }
+  expect look_alike_cards(tab) == [] and tab.is_visible("1 pair called different")
+}

@@ -7,6 +7,7 @@ import ../rules/sql { Dialect }
 import ../state
 import ./cells { tint }
 import ./diagram { Diagram }
+import ./look_alike_list { Unanswered }
 import ./outputs { Outputs }
 import ./sheet_grid { SheetGrid }
 import ./workbench { NextButton, Workbench }
@@ -24,6 +25,7 @@ view Blocked() {
     <p class="alert danger" role="alert">
       "There's no SQL until you've settled {state.unsettled.size.with_noun("exception", "exceptions")}, in {rows.with_noun("row", "rows")}."
     </p>
+    <Unanswered/>
     view preview() {
       <Diagram/>
       <SheetGrid/>
@@ -47,6 +49,7 @@ view Finished(dump: Dump) {
       <Icon name={icons.circle_check}/>
       "Joined back, they give the corrected sheet exactly: {dump.database.main.size.with_noun("row", "rows")}, in the same order."
     </p>
+    <Unanswered/>
     <div class="stack load">
       <div class="segmented" role="group" aria-label="Database">
         for choice in Dialect.all {

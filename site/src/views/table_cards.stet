@@ -72,12 +72,17 @@ pub view MainCard(table: Table) {
 pub view Evidence(plan: Plan, table_key: [Size]) {
   live keys = exceptions.count_keys(state.corrected, table_key)
   live count = exceptions.find_for(state.stages, plan, table_key).size
+  live alike = plan.groups
+    .filter(group => group.key == table_key)
+    .sum(group => state.look_alikes_in(group).pairs.size)
 
   <p class="evidence">
-    if @count == 0 {
-      <span class="badge success">"Always"</span>
-    } else {
+    if @count == 0 and @alike == 0 { <span class="badge success">"Always"</span> }
+    if @count > 0 {
       <span class="badge warning">{@count.with_noun("exception", "exceptions")}</span>
+    }
+    if @alike > 0 {
+      <span class="badge warning">{@alike.with_noun("look-alike", "look-alikes")}</span>
     }
     <span class="muted">
       "{state.corrected.rows.size.with_noun("row", "rows")} down to {@keys.with_commas()}"
