@@ -10,6 +10,7 @@ import ../rules/schema { Table }
 import ../state
 import ./cells { tint }
 import ./column_list { ColumnList, ColumnPicker }
+import ./merge_dialog { MergeDialog }
 
 // `next` is the plan that accepting the suggestion would give.
 pub view SuggestedCard(suggestion: Suggestion, next: Plan) {
@@ -36,6 +37,8 @@ pub view SuggestedCard(suggestion: Suggestion, next: Plan) {
 }
 
 pub view AcceptedCard(table: Table) {
+  var is_merging = false
+
   members = table.columns[table.key.size..]
 
   <li class="card tint-{tint(table.color)}">
@@ -58,6 +61,12 @@ pub view AcceptedCard(table: Table) {
       on.change={state.replan(state.plan.with_members(table.key, value))}
     />
     <Evidence plan={state.plan} table_key={table.key}/>
+    <button class="link" aria-label="Merge two keys of {table.name}" on.click={@is_merging = true}>
+      "Merge two keys"
+    </button>
+    if @is_merging and state.plan.find(table.key) is some(at) {
+      <MergeDialog group={state.plan.groups[at]} on.close={@is_merging = false}/>
+    }
   </li>
 }
 
