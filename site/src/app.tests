@@ -125,3 +125,24 @@ test "a file of 20,000 rows goes through every step" {
 
   expect tab.texts(css(".order .number")) == ["300 rows", "200 rows", "2,000 rows", "20,000 rows"]
 }
+
+test "500 look-alikes among 50,000 rows are merged at once" {
+  set_time_limit(180s)
+  var text = "Customer,City"
+  for customer in 1..=10_000 {
+    for row in 1..=5 {
+      word = if customer <= 500 and row == 5 { "CUSTOMER" } else { "Customer" }
+      text.add("\n{word} {customer},Town {customer % 50}")
+    }
+  }
+
+  tab = open_tab("/")
+  tab.add_file("customers.csv", "text/csv", text.bytes)
+  tab.drop_files("Your sheet", ["customers.csv"])
+  for button in ["Find the tables", "Accept all", "Check every row"] { tab.click(button) }
+  expect tab.texts(css(".look-alikes h2")) == ["500 look-alikes in customers"]
+  tab.click("Merge all in customers")
+  expect tab.is_visible("500 cells corrected")
+  tab.click("Apply the split")
+  expect tab.texts(css(".order .number")) == ["10,000 rows", "50,000 rows"]
+}

@@ -81,7 +81,13 @@ pub live unsettled = exceptions.find_all(@stages, @plan)
 // Each table's look-alikes, in the same order as the exceptions.
 pub live alike = @plan.groups.reversed().map(group => look_alikes_in(group))
 
-pub fn look_alikes_in(group: Group) -> LookAlikes {
+// An accepted table's have been found already, which can take seconds in a large sheet.
+pub fn count_look_alikes(group: Group) -> Int {
+  if @alike.first_where(it => it.group == group) is some(found) { return found.pairs.size }
+  look_alikes_in(group).pairs.size
+}
+
+fn look_alikes_in(group: Group) -> LookAlikes {
   look_alikes.find(@corrected, @kinds, group, apart_in(group))
 }
 

@@ -1,3 +1,4 @@
+import random
 import ./helpers { misspelled_customers, near_misses, sheet_of }
 import ./kinds { type_column }
 import ./look_alikes_model { DrawnRow, Shape, World }
@@ -47,4 +48,16 @@ test "the cards are the model's, as one pair after another is called different" 
     (one, other) = copy pairs[Int(answer) % pairs.size]
     world.apart.push(if answer % 3 == 0 { (one, other) } else { (other, one) })
   }
+}
+
+test "slips are found among 20,000 keys that all agree, too many to compare in pairs" {
+  set_time_limit(120s)
+  var rng = random.new(1), text = "Name,Country\nAda Novak,US"
+  for _ in 0..20_000 {
+    text.add("\n")
+    for _ in 0..12 { text.push_char(Char(u8(rng.below(26) + 97))) }
+    text.add(",US")
+  }
+
+  expect cards(found_in("{text}\nAda Nvoak,US")) == ["Ada Nvoak > Ada Novak"]
 }

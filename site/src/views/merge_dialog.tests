@@ -51,4 +51,6 @@ test "a key that's part of many others can be picked" {
   open_dialog(tab)
   tab.type("The key to merge", "al")
   expect tab.texts(role(:option))[..2] == ["Ál (1 row)", "Al 0 (1 row)"]
+  tab.click(role(:option, "Ál (1 row)"))
+  expect tab.value("The key to merge") == "Ál" and tab.count(role(:option)) == 0
 }

@@ -81,9 +81,8 @@ pub view MainCard(table: Table) {
 pub view Evidence(plan: Plan, table_key: [Size]) {
   live keys = exceptions.count_keys(state.corrected, table_key)
   live count = exceptions.find_for(state.stages, plan, table_key).size
-  live alike = plan.groups
-    .filter(group => group.key == table_key)
-    .sum(group => state.look_alikes_in(group).pairs.size)
+  live alike =
+    plan.groups.filter(group => group.key == table_key).sum(group => state.count_look_alikes(group))
 
   <p class="evidence">
     if @count == 0 and @alike == 0 { <span class="badge success">"Always"</span> }
