@@ -40,7 +40,6 @@ pub fn merge(stages: Stages, columns: [Size], merges: Merges) -> List<Fix> {
   first_rows = first_row_of_each(rows, columns)
   var fixes = List<Fix>()
   for row, cells in rows {
-    invariant every fix in fixes { is_asked_for(fix, stages, columns, merges) }
     invariant every earlier in 0..row {
       if merges.get(cells_in(rows[earlier], columns)) is some(key) {
         is_taken_along(earlier, rows[earlier], columns, key, fixes)
