@@ -5,13 +5,14 @@ import ./sheet { Row, Sheet }
 
 const names: List<Text> = [
   "Novak", "novak", "NO-VÁK", "Novk", "novk.", "Nvoak", "Novac", "Ovakn", "Nova", "Novak-",
-  "Novak 1", "Novak 1.1", "novak 11", "Novk 11", "",
+  "Novak 1", "Novak 1.1", "novak 11", "Novk 11", "", "Novak .1", "novak.1", "Novak -1", "Novk -1",
+  "Novak - 1",
 ]
 
 const rates: List<Text> = ["Member", "member", "Membr"]
 const cities: List<Text> = ["Boston", "boston", "Troy", ""]
 
-pub type NameIndex = Size where it < 15
+pub type NameIndex = Size where it < 20
 pub type RateIndex = Size where it < 3
 pub type CityIndex = Size where it < 4
 pub data DrawnRow { name: NameIndex, rate: RateIndex, city: CityIndex }
@@ -34,12 +35,18 @@ pub fn World.of(rows: [DrawnRow], shape: Shape) -> World {
 }
 
 fn bare(cell: Str) -> List<u8> {
-  text = cell.replace("Á", "a").replace(" ", "").lower_ascii()
+  written = cell.replace("Á", "a").lower_ascii()
+  places = List.filled_by(written.size, at => at).filter(at => written[at] != ' ')
+  text = written.replace(" ", "")
   var kept = List<u8>()
   for at, byte in text.bytes {
     is_at_end = at == 0 or at == text.size - 1
     is_between_digits = not is_at_end and text[at - 1].is_digit() and text[at + 1].is_digit()
-    if not ".,'-".has(byte) or is_between_digits or (is_at_end and byte == '-') { kept.push(byte) }
+    is_before_number = ".-".has(byte)
+      and written.bytes.get(places[at] + 1) is some('0'..='9')
+      and (places[at] == 0 or written[places[at] - 1] is not 'a'..='z')
+    counts = is_between_digits or (is_at_end and byte == '-') or is_before_number
+    if not ".,'-".has(byte) or counts { kept.push(byte) }
   }
 
   kept

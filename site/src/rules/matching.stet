@@ -15,20 +15,22 @@ expect hash_base *% hash_base_inverse == 1
 pub fn gist(cell: Str, kind: Kind) -> Text {
   if kind != :text { return cell }
 
-  chars = folded(unicode.nfc(cell))
+  (chars, number_marks) = folded(unicode.nfc(cell).chars.list())
   var kept = ""
   for at, char in chars {
-    if not is_idle_mark(chars, at) { kept.push_char(char) }
+    if not is_idle_mark(chars, at) or number_marks.has(at) { kept.push_char(char) }
   }
 
   kept
 }
 
-// A cell without its capitals, accents and spaces.
-fn folded(cell: Str) -> List<Char> {
-  var chars = List<Char>()
-  for char in cell.chars {
+// A cell without its capitals, accents and spaces, and where in that the marks are that begin a
+// number. Those are found here, since the spaces round them matter.
+fn folded(written: [Char]) -> (List<Char>, Set<Size>) {
+  var chars = List<Char>(), number_marks = Set<Size>()
+  for at, char in written {
     if char.is_space() { continue }
+    if begins_number(written, at) { number_marks.add(chars.size) }
     if char <= '\u{7f}' {
       chars.push(char.lower_ascii())
     } else if unicode.is_letter(char) or unicode.mark_category(char) is not none {
@@ -39,7 +41,18 @@ fn folded(cell: Str) -> List<Char> {
     }
   }
 
-  chars
+  (chars, number_marks)
+}
+
+// The marks in ".5 mg" and "Temp -5" do, and those in "No.5", "No. 5" and "TEA-01" don't.
+fn begins_number(written: [Char], at: Size) -> Bool {
+  if written[at] is not '.' | '-' { return false }
+  next = written.get(at + 1) else return false
+  if not unicode.is_digit(next) { return false }
+
+  // An accent or a vowel sign is part of the letter that it follows.
+  before = written[..at].last_where(char => unicode.mark_category(char) is none) else return true
+  not unicode.is_letter(before)
 }
 
 // A mark tells 1.1 from 11, and A- from A.

@@ -43,6 +43,33 @@ test "a mark between digits, a hyphen at an end, and any other sign still count"
   }
 }
 
+test "a point or a hyphen counts with a digit straight after it and no letter straight before" {
+  for (one, other, expected) in [
+    (".5 mg", "5 mg", false),
+    ("Lorazepam .5 mg", "Lorazepam 5 mg", false),
+    ("Lorazepam\u{a0}.5 mg", "Lorazepam 5 mg", false),
+    ("Temp -5", "Temp 5", false),
+    ("Temp -5", "Temp .5", false),
+    ("Temp -5", "Temp-5", false),
+    ("(-5)", "(5)", false),
+    ("-.5", "-5", false),
+    ("No..5", "No.5", false),
+    ("Straße .٥", "Straße ٥", false),
+    ("Straße .5", "STRASSE  .5", true),
+    ("No.5", "No. 5", true),
+    ("No. 5", "No 5", true),
+    ("Temp - 5", "Temp 5", true),
+    ("Temp .x", "Temp x", true),
+    ("Rock '5", "Rock 5", true),
+    ("Дом-5", "дом 5", true),
+    ("Cafe\u{301}-5", "Cafe 5", true),
+    ("Ọ\u{300}-5", "O 5", true),
+    ("कमरा-5", "कमरा 5", true),
+  ] {
+    expect (one, other, matches(one, other)) == (one, other, expected)
+  }
+}
+
 test "cells of other kinds only match when they're equal" {
   for kind in Kind.all.filter(kind => kind != :text) {
     for cell in ["-1.50", "2026-01-02 03:04:05", "true"] { expect gist(cell, kind) == cell }

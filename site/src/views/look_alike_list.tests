@@ -81,6 +81,15 @@ test "codes that are nearly the same get no card" {
   expect offers(tab) == ["Merges 2 keys"]
 }
 
+test "a point or a hyphen that begins a number keeps keys apart" {
+  keys = ".5 mg|5 mg|Lorazepam .5 mg|Lorazepam 5 mg|Temp -5|Temp 5|No.5|No. 5|TEA-01|tea 01"
+  tab = with_sheet("Code\tShelf\n{keys.replace("|", "\ttop\n")}\ttop")
+  make_table(tab, "code", ["shelf"])
+  tab.click("Check every row")
+  expect look_alike_cards(tab) == ["No. 5 looks like No.5", "tea 01 looks like TEA-01"]
+  expect offers(tab) == ["Merges 2 keys"]
+}
+
 test "neither sample has a look-alike" {
   expect look_alike_cards(with_all_accepted(each(Sample.all).text)) == []
 }
