@@ -40,7 +40,8 @@ const awkward_text: List<Text> = [
   "'); DROP TABLE main; --", "say \"x\"", "back\\", "a;\n.quit\ngo\n/\n\nb", "/* c", "naïve 🍵",
 ]
 
-// `rows` is the corrected sheet that `text` and `fixes` should come to.
+// `rows` is the corrected sheet that `text` and `fixes` should come to, before any column is left
+// out.
 pub data Case {
   text: Text,
   fixes: List<Fix>,
@@ -53,11 +54,11 @@ pub data Case {
 // A value as someone might write it, and as a database would.
 data Value { written: Text = "", plain: Text = "" }
 
-pub fn draw(seed: Int) -> Case {
+pub fn draw(seed: Int, leaves_out: Bool = false) -> Case {
   var rng = random.new(seed)
   width = Size(rng.between(2, 9))
   kinds = List.filled_by(width, _ => Kind.all[rng.below(Kind.all.size)])
-  plan = draw_plan(edit rng, width)
+  var plan = draw_plan(edit rng, width)
   values = draw_rows(edit rng, kinds, plan)
 
   var writer = csv.Writer.for_programs('\t'), fixes = List<Fix>()
@@ -73,6 +74,12 @@ pub fn draw(seed: Int) -> Case {
   }
 
   main_name = one_of(edit rng, awkward_names)
+  if leaves_out {
+    for column in rng.sample(plan.columns(), Size(rng.between(1, min(width - 1, 3)))) {
+      plan = plan.without_column(column) else panic("it isn't the last")
+    }
+  }
+
   Case { text: writer.take_text(), fixes, kinds, plan, main_name, rows: padded(values, kinds) }
 }
 
@@ -207,6 +214,10 @@ pub data Loaded {
   rows: List<List<Text?>>,
 }
 
+pub fn Case.kept_columns(self) -> List<Size> {
+  List.filled_by(@plan.width, column => Size(column)).filter(at => not @plan.left_out.has(at))
+}
+
 // The tables that should be there, with their rows in the sheet's order. Only the names are taken
 // from the schema.
 pub fn Case.expected(self, design: Schema) -> List<Loaded> {
@@ -216,9 +227,7 @@ pub fn Case.expected(self, design: Schema) -> List<Loaded> {
     columns = if group is some(it) {
       it.key + it.members
     } else {
-      List
-        .filled_by(@plan.width, column => Size(column))
-        .filter(column => not @plan.groups.any(it => it.members.has(column)))
+      @kept_columns().filter(column => not @plan.groups.any(it => it.members.has(column)))
     }
 
     key = group?.key else []

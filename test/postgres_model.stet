@@ -6,6 +6,7 @@ import ../site/src/rules/schema { Schema }
 import ./drawn { Case, ForeignKey, Loaded }
 
 const case_count = 2000
+const cases_leaving_out = 500
 const max_name_bytes = 63
 const system_columns: List<Text> = ["tableoid", "xmin", "cmin", "xmax", "cmax", "ctid"]
 const digits = ascii_set("0123456789")
@@ -297,8 +298,8 @@ fn check(case: Case, design: Schema, script: Str) fails Refused {
 }
 
 fn main() {
-  for seed in 0..case_count {
-    case = drawn.draw(seed)
+  for seed in 0..case_count + cases_leaving_out {
+    case = drawn.draw(seed, leaves_out: seed >= case_count)
     (design, script) = case.written(:postgres)
     check(case, design, script) catch refused {
       Console.print("{case.text}\n{script}\nWith seed {seed}: {refused.why}.")

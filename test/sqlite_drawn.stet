@@ -8,6 +8,7 @@ import ../site/src/rules/sql
 import ./drawn { Case, ForeignKey, Loaded, nullable }
 
 const case_count = 600
+const cases_leaving_out = 200
 
 // No drawn cell has either of these.
 const null_mark = "<null>"
@@ -97,9 +98,10 @@ fn fault(case: Case, design: Schema, script: Str) -> Text? {
     return "it made other tables"
   }
 
-  sheet = case.rows.map(row => row.map(cell => nullable(cell)))
-  joined = comparable(answers[1], design.column_names, design, case.kinds)
-  corrected = comparable(sheet, design.column_names, design, case.kinds)
+  kept = case.kept_columns()
+  sheet = case.rows.map(row => kept.map(column => nullable(row[column])))
+  joined = comparable(answers[1], design.names_of(kept), design, case.kinds)
+  corrected = comparable(sheet, design.names_of(kept), design, case.kinds)
   if joined != corrected { return "the join isn't the corrected sheet" }
 
   for at, table in expected {
@@ -114,8 +116,8 @@ fn fault(case: Case, design: Schema, script: Str) -> Text? {
 
 fn main() {
   var wide_links = 0, inner_links = 0
-  for seed in 0..case_count {
-    case = drawn.draw(seed)
+  for seed in 0..case_count + cases_leaving_out {
+    case = drawn.draw(seed, leaves_out: seed >= case_count)
     (design, script) = case.written(:sqlite)
     if fault(case, design, script) is some(what) {
       Console.print("{case.text}\n{script}\nWith seed {seed}, {what}.")
@@ -130,7 +132,7 @@ fn main() {
   }
 
   // A change to the drawing mustn't leave these untried.
-  if min(wide_links, inner_links) < case_count / 5 {
+  if min(wide_links, inner_links) < (case_count + cases_leaving_out) / 5 {
     panic("{wide_links} cases link by several columns, and {inner_links} from a new table")
   }
 }

@@ -121,10 +121,14 @@ pub spec fn is_joined(row: Row, at: Int, tables: [Table], contents: [List<Row>])
     and every other in 0..main { is_left_joined(row, tables[other], contents[other]) }
 }
 
-// Joining the script's tables gives each of the corrected sheet's rows, and no other.
+// Joining the script's tables gives each of the corrected sheet's rows, and no other. It tells
+// nothing about a column that's left out, which could have any value.
 pub proof fn joins_back(dump: Dump, at: Int, row: Row) {
   require 0 <= at < dump.database.source.size and row.size == dump.schema.plan.width
-  claim is_joined(row, at, dump.schema.tables, dump.contents) == (row == dump.database.source[at])
+  claim is_joined(row, at, dump.schema.tables, dump.contents)
+    == every column, cell in dump.database.source[at] {
+      dump.schema.plan.left_out.has(column) or row[column] == cell
+    }
 
   if is_joined(row, at, dump.schema.tables, dump.contents) { agrees_from(dump, at, row, 0) }
 }

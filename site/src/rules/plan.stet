@@ -1,4 +1,5 @@
-// Which columns leave the sheet, and for which tables. Columns are known by their positions.
+// Which columns leave the sheet, and for which tables, and which are left out altogether. Columns
+// are known by their positions as they were pasted, so leaving one out disturbs no other.
 import json { Json }
 
 // A table to split off. Its key determines its members. The members move to the new table, and the
@@ -9,7 +10,11 @@ pub fn Group.columns(self) -> List<Size> { @key + @members }
 
 // The groups in the order that they leave the sheet. A table that's inside another, as zip codes
 // are inside customers, leaves first. That's also an order in which a database can load them.
-pub type Plan { pub readonly width: Size, pub readonly groups: List<Group> }
+pub type Plan {
+  pub readonly width: Size,
+  pub readonly groups: List<Group>,
+  pub readonly left_out: List<Size> = [],
+}
   claim every group in @groups { is_within(group, @width) }
   // A key is still in the sheet when its group leaves, and no column leaves twice.
   // allow(slow-guard): A sheet has few columns, so a plan has few groups.
@@ -20,6 +25,10 @@ pub type Plan { pub readonly width: Size, pub readonly groups: List<Group> }
   // A key's columns end up side by side in one table, which can then link to its group.
   // allow(slow-guard): A sheet has few columns, so a plan has few groups.
   claim every group in @groups { stays_together(group.key, @groups) }
+  // No group has a column that's left out, and the last column never is.
+  // allow(slow-guard): A sheet has few columns, so a plan has few groups.
+  claim every group in @groups { has_none(group, @left_out) }
+  claim @left_out.is_empty() or any column in 0..@width { not @left_out.has(column) }
 
 pub Plan is Json
 
@@ -31,6 +40,10 @@ pub fn is_within(group: Group, width: Size) -> Bool {
 
 pub fn leaves_alone(earlier: Group, later: Group) -> Bool {
   earlier.members.all(column => not later.key.has(column) and not later.members.has(column))
+}
+
+pub fn has_none(group: Group, columns: [Size]) -> Bool {
+  columns.all(column => not group.key.has(column) and not group.members.has(column))
 }
 
 pub fn has_no_repeats(columns: [Size]) -> Bool {
@@ -52,9 +65,10 @@ pub fn stays_together(key: [Size], groups: [Group]) -> Bool {
 pub fn Plan.new(width: Size) -> Plan { Plan { width, groups: [] } }
 
 // Every change ends here, so the code that makes one needs no proof of its own.
-fn Plan.of(width: Size, take groups: List<Group>) -> Plan? {
+fn Plan.of(width: Size, take groups: List<Group>, take left_out: List<Size>) -> Plan? {
+  if not left_out.is_empty() and all_but(width, left_out).is_empty() { return none }
   for later, group in groups {
-    if not is_within(group, width) { return none }
+    if not is_within(group, width) or not has_none(group, left_out) { return none }
     if not groups[..later].all(earlier => leaves_alone(earlier, group)) { return none }
     if groups[..later].any(earlier => earlier.key == group.key) { return none }
     if not has_no_repeats(group.key) or not has_no_repeats(group.members) { return none }
@@ -63,8 +77,20 @@ fn Plan.of(width: Size, take groups: List<Group>) -> Plan? {
     if not stays_together(group.key, groups) { return none }
   }
 
-  Plan { width, groups }
+  Plan { width, groups, left_out }
 }
+
+fn all_but(width: Size, left_out: [Size]) -> List<Size> {
+  var columns = List<Size>()
+  for column in 0..width {
+    if not left_out.has(column) { columns.push(column) }
+  }
+
+  columns
+}
+
+// The columns that aren't left out, from left to right.
+pub fn Plan.columns(self) -> List<Size> { all_but(@width, @left_out) }
 
 fn has_all(group: Group, columns: [Size]) -> Bool {
   columns.all(column => group.key.has(column) or group.members.has(column))
@@ -80,7 +106,7 @@ pub fn Plan.host(self, key: [Size]) -> Size? { holder(@groups, key) }
 
 pub fn Plan.find(self, key: [Size]) -> Size? { @groups.find_where(group => group.key == key) }
 
-// The columns that no group takes, from left to right.
+// The columns that aren't left out and that no group takes, from left to right.
 pub spec fn staying(plan: Plan) -> [Int] {
   claim every column in 0..plan.width { result.has(column) == stays(plan, column) }
 
@@ -90,7 +116,7 @@ pub spec fn staying(plan: Plan) -> [Int] {
 }
 
 pub spec fn stays(plan: Plan, column: Int) -> Bool {
-  every group in plan.groups {
+  (every gone in plan.left_out { gone != column }) and every group in plan.groups {
     every member in group.members { member != column }
   }
 }
@@ -100,11 +126,13 @@ pub fn Plan.main_columns(self) -> List<Size> {
   claim every column in result { column < @width }
   claim result.all_distinct(column => column)
   claim every column in 0..@width {
-    result.has(column) == every group in @groups { not group.members.has(column) }
+    result.has(column)
+      == (not @left_out.has(column) and every group in @groups { not group.members.has(column) })
   }
 
   var columns = List<Size>()
   for column in 0..@width {
+    if @left_out.has(column) { continue }
     if @groups.all(group => not group.members.has(column)) { columns.push(column) }
   }
 
@@ -140,7 +168,7 @@ fn Plan.with_split(self, group: Group) -> Plan? {
   })
 
   groups.insert(if last_linked is some(at) { at + 1 } else { 0 }, added)
-  Plan.of(@width, groups)
+  Plan.of(@width, groups, copy @left_out)
 }
 
 // Removes a table, and gives its columns back to its host.
@@ -152,7 +180,7 @@ pub fn Plan.without_group(self, key: [Size]) -> Plan? {
     groups[host].members.sort()
   }
 
-  Plan.of(@width, groups)
+  Plan.of(@width, groups, copy @left_out)
 }
 
 // Moves columns between a table and its host, so that it has just these members.
@@ -164,5 +192,24 @@ pub fn Plan.with_members(self, key: [Size], members: [Size]) -> Plan? {
 pub fn Plan.with_name(self, key: [Size], name: Str) -> Plan? {
   var groups = copy @groups
   groups[try @find(key)].name = name
-  Plan.of(@width, groups)
+  Plan.of(@width, groups, copy @left_out)
+}
+
+// Leaves a column out, or returns none if it's the last. A table whose key has it is removed, since
+// the rest of that key wouldn't tell its rows apart.
+pub fn Plan.without_column(self, column: Size) -> Plan? {
+  var rest = copy self
+  for group in @groups {
+    if group.key.has(column) { rest = try rest.without_group(group.key) }
+  }
+
+  var groups = copy rest.groups, left_out = copy @left_out
+  for edit group in groups { group.members.retain(member => member != column) }
+  left_out.push_unique(column)
+  Plan.of(@width, groups, left_out)
+}
+
+// Brings a column back, to the main table.
+pub fn Plan.with_column(self, column: Size) -> Plan? {
+  Plan.of(@width, @groups, @left_out.filter(other => other != column))
 }

@@ -1,5 +1,5 @@
 import json
-import ./helpers { Wish, generated_plan }
+import ./helpers { Column, Wish, generated_plan }
 
 // The columns are order, customer, name, zip, city and quantity.
 const wanted: List<Group> = [
@@ -56,8 +56,76 @@ test "the columns of a key stay together" {
 
 expect Plan(3).with_group("twice", [0, 0], [1]) is none
 
-test "a saved plan is read back" (wishes: List<Wish>) {
-  plan = generated_plan(wishes)
+test "a column that's left out goes from its table, and comes back to the main one" {
+  plan = accept_all([0, 1, 2]).without_column(4) else panic("it isn't the last")
+  expect outline(plan) == [("zips", []), ("customers", [2, 3]), ("orders", [1])]
+  expect plan.columns() == [0, 1, 2, 3, 5] and plan.main_columns() == [0, 5]
+  expect plan.with_column(4)?.groups == plan.groups
+  expect plan.with_column(4)?.main_columns() == [0, 4, 5]
+}
+
+test "no table can take a column that's left out, or have it as its key" {
+  plan = accept_all([1]).without_column(5) else panic("it isn't the last")
+  expect plan.with_group("amounts", [5], [0]) is none
+  expect outline(plan.with_members([1], [2, 5])) == [("customers", [2])]
+}
+
+test "leaving out any part of a key removes its table, and keeps those inside it" {
+  expect outline(accept_all([0, 1, 2]).without_column(1)) == [("zips", [4]), ("orders", [2, 3])]
+  prices = Plan(4).with_group("prices", [0, 1], [2]) else panic("the group was refused")
+  expect prices.without_column(1)?.main_columns() == [0, 2, 3]
+}
+
+test "any column but the last can be left out, and the tables otherwise stay as they were" (
+  wishes: List<Wish>,
+  presses: List<Column>,
+) {
+  var plan = generated_plan(wishes)
+  for column in presses {
+    before = copy plan
+    if before.left_out.has(column) {
+      plan = before.with_column(column) else panic("any column can be brought back")
+      expect plan.groups == before.groups
+      expect plan.main_columns() == (before.main_columns() + [Size(column)]).sorted()
+      continue
+    }
+
+    expect (before.without_column(column) is none) == (before.columns() == [column])
+    plan = before.without_column(column) else continue
+    expect plan.columns() == before.columns().filter(other => other != column)
+
+    // A table may only gain the columns of one that was removed.
+    freed = before.groups.filter(it => it.key.has(column)).flat_map(it => copy it.members)
+    expect plan.groups.map(it => Group {
+      ..it,
+      members: it.members.filter(at => not freed.has(at)),
+    })
+      == before.groups
+        .filter(it => not it.key.has(column))
+        .map(it => Group { ..it, members: it.members.filter(at => at != column) })
+  }
+}
+
+test "a saved plan is refused if it leaves out every column, or one that a table has" {
+  group = `{"name":"a","key":[0],"members":[1]}`
+  for (groups, left_out, is_read) in [
+    (group, "[2]", true),
+    (group, "[0]", false),
+    (group, "[1]", false),
+    ("", "[0,2]", true),
+    ("", "[0,1,2]", false),
+  ] {
+    saved = "\{\"width\":3,\"groups\":[{groups}],\"left_out\":{left_out}}"
+    expect (json.try_decode<Plan>(saved) is not none) == is_read
+  }
+}
+
+test "a saved plan is read back" (wishes: List<Wish>, left_out: Column?) {
+  var plan = generated_plan(wishes)
+  if left_out is some(column) {
+    plan = plan.without_column(column) else panic("it isn't the last")
+  }
+
   expect json.try_decode<Plan>(json.encode(plan)) == plan
 }
 

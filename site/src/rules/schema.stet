@@ -9,7 +9,8 @@ pub data Table { name: Text, color: Size, key: List<Size>, columns: List<Size>, 
 
 pub fn Table.is_main(self) -> Bool { @key.is_empty() }
 
-// The tables are in the order that they're loaded: one for each group, and then the main one.
+// The tables are in the order that they're loaded: one for each group, and then the main one. A
+// column that's left out still has its name and its kind here, so no other can take that name.
 pub type Schema {
   pub readonly plan: Plan,
   pub readonly tables: List<Table>,
@@ -149,7 +150,7 @@ pub fn Schema.table_of(self, group: Size?) -> read Table { @tables[group else (@
 // The table that has a column for its own sake, and not as its key.
 pub fn Schema.owner(self, column: Size) -> read Table {
   @tables.first_where(table => table.columns.has(column) and not table.key.has(column))
-    else panic("every column is in some table")
+    else panic("every column that isn't left out is in some table")
 }
 
 // The table that a column's values are shown with: the one it's the key of, or else its owner.

@@ -31,3 +31,9 @@ test "every new table is linked to" (wishes: List<Wish>) {
   schema = schema_of(generated_plan(wishes))
   for at in 0..schema.tables.size - 1 { expect schema.tables.any(table => table.links.has(at)) }
 }
+
+test "leaving a column out renames no other, and nor the id" {
+  plan = Plan(3).without_column(each(0, 1)) else panic("it isn't the last")
+  schema = schema_of(plan, headers: ["ID", "Name", "name"])
+  expect schema.column_names == ["id", "name", "name_2"] and schema.id_name == "row_id"
+}

@@ -21,7 +21,9 @@ pub type Database {
   claim @main_columns == staying(@plan)
   claim every column in @main_columns { column < @plan.width }
   claim every column in 0..@plan.width {
-    @main_columns.has(column) == every group in @plan.groups { not group.members.has(column) }
+    @main_columns.has(column)
+      == (not @plan.left_out.has(column)
+        and every group in @plan.groups { not group.members.has(column) })
   }
   claim every at, row in @source {
     row.size == @plan.width and @main[at] == cells_in(row, @main_columns)
@@ -84,15 +86,18 @@ fn extract(sheet: Sheet, group: Group) -> Lookup {
 
 // Left joins the main table to all the others.
 pub fn Database.join(self) -> List<Row> {
-  // Joining the tables reproduces the sheet exactly, row for row.
-  claim result == @source
+  // Joining the tables reproduces the sheet exactly, row for row, without what's left out.
+  claim result.size == @source.size
+  claim every at, row in @source { result[at] == cells_in(row, @plan.columns()) }
 
-  List.filled_by(@main.size, at => @join_row(at))
+  columns = @plan.columns()
+  List.filled_by(@main.size, at => pick(@join_row(at), columns))
 }
 
 fn Database.join_row(self, at: Int) -> Row {
   require 0 <= at < @main.size
-  claim result == @source[at]
+  claim result.size == @plan.width
+  claim every column, cell in @source[at] { @plan.left_out.has(column) or result[column] == cell }
 
   spec original = @source[at]
   var row = List.filled(@plan.width, Text(""))
@@ -102,7 +107,8 @@ fn Database.join_row(self, at: Int) -> Row {
   for done, group in reverse @plan.groups {
     invariant row.size == original.size
     invariant every column in 0..row.size {
-      if any earlier in 0..done { @plan.groups[earlier].members.has(column) } {
+      if @plan.left_out.has(column)
+          or any earlier in 0..done { @plan.groups[earlier].members.has(column) } {
         row[column] == ""
       } else {
         row[column] == original[column]

@@ -1,4 +1,4 @@
-import ./helpers { Value, Wish, generated_plan, generated_sheet, plan_of, sheet_of }
+import ./helpers { Column, Value, Wish, generated_plan, generated_sheet, plan_of, sheet_of }
 
 const orders = """
   customer,zip,city,item
@@ -35,4 +35,15 @@ test "whatever is split joins back" (rows: List<[Value; 4]>, wishes: List<Wish>)
   sheet = generated_sheet(rows)
   database = split(sheet, generated_plan(wishes)) catch _ { return }
   expect database.join() == sheet.rows
+}
+
+test "the join has every column but the one that's left out" (
+  rows: List<[Value; 4]>,
+  wishes: List<Wish>,
+  column: Column,
+) {
+  sheet = generated_sheet(rows)
+  plan = generated_plan(wishes).without_column(column) else panic("it isn't the last")
+  database = split(sheet, plan) catch _ { return }
+  expect database.join() == sheet.rows.map(row => row[..column] + row[column + 1..])
 }

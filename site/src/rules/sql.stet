@@ -119,7 +119,7 @@ fn inserts(schema: Schema, table: Table, rows: [Row]) -> List<Text> {
 // A query that gives back the corrected sheet.
 pub fn join_query(schema: Schema) -> Text {
   main = quoted(schema.main().name)
-  selected = List.filled_by(schema.column_names.size, column => owned_name(schema, Size(column)))
+  selected = schema.plan.columns().map(column => owned_name(schema, column))
 
   var lines: List<Text> = ["SELECT\n  {selected.join(",\n  ")}", "FROM {main}"]
   for table in reverse schema.tables[..schema.tables.size - 1] {

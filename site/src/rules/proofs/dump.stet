@@ -40,7 +40,8 @@ proof fn agrees_from(dump: Dump, at: Int, row: Row, first: Int) {
   decreases plan.groups.size - first
 
   claim every column in 0..plan.width {
-    if every earlier in 0..first { not plan.groups[earlier].members.has(column) } {
+    if not plan.left_out.has(column)
+        and every earlier in 0..first { not plan.groups[earlier].members.has(column) } {
       row[column] == dump.database.source[at][column]
     }
   }
