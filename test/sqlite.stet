@@ -44,7 +44,7 @@ fn large_sheet() -> Text {
 
 fn accept_suggestions(sheet: Sheet, kinds: [Kind]) -> Plan {
   var plan = Plan(sheet.width())
-  for suggestion in discovery.suggest(sheet, sheet.headers, kinds) {
+  for suggestion in discovery.suggest(sheet, plan.columns(), sheet.headers, kinds) {
     plan = suggestion.added_to(plan) else panic("a suggestion was refused")
   }
 

@@ -48,6 +48,7 @@ pub live has_work = @has_sheet and @decisions.has_work(@first_decisions)
 // Each decision has a name of its own, so that a change to one doesn't redo the others' work.
 pub live step = if @has_sheet { @decisions.step } else { Step.paste }
 pub live plan = @decisions.plan
+pub live kept_columns = @plan.columns()
 pub live fixes = @decisions.fixes
 live trims = @decisions.trims
 pub live chosen_kinds = @decisions.kinds
@@ -75,7 +76,7 @@ pub live changes = corrections.changes(@pasted.sheet, @fixes)
 pub live design = Schema.of(@plan, @main_name, @headers, @kinds)
 pub live column_names = @design.column_names
 
-pub live suggestions = discovery.suggest(@corrected, @column_names, @kinds)
+pub live suggestions = discovery.suggest(@corrected, @kept_columns, @column_names, @kinds)
 pub live unsettled = exceptions.find_all(@stages, @plan)
 
 // Each table's look-alikes, in the same order as the exceptions.

@@ -29,14 +29,15 @@ pub fn Suggestion.added_to(self, plan: Plan) -> Plan? {
 
 data Column { position: Size, header: Text, kind: Kind, codes: Codes }
 
-// Outer things come before those inside them. Cells that match are taken to be equal.
-pub fn suggest(sheet: Sheet, headers: [Text], kinds: [Kind]) -> List<Suggestion> {
+// Only looks at the `kept` columns. Outer things come before those inside them. Cells that match
+// are taken to be equal.
+pub fn suggest(sheet: Sheet, kept: [Size], headers: [Text], kinds: [Kind]) -> List<Suggestion> {
   if sheet.rows.size < 2 { return [] }
 
-  row_count = max(max_comparisons / max(sheet.width().pow(2), 1), min_rows_used)
+  row_count = max(max_comparisons / max(kept.size.pow(2), 1), min_rows_used)
   rows = sheet.rows.first_items(row_count)
-  columns = List.filled_by(sheet.width(), position => Column {
-    position: Size(position),
+  columns = kept.map(position => Column {
+    position,
     header: headers[position],
     kind: kinds[position],
     codes: encode(rows.map(row => gist(row[position], kinds[position]))),

@@ -3,17 +3,18 @@ import ../samples/samples { Sample }
 import ./helpers { Value, generated_sheet, sheet_of, tea_shop_with_capitals }
 import ./kinds { type_column }
 
-fn suggest_for(sheet: Sheet) -> List<Suggestion> {
+fn suggest_for(sheet: Sheet, left_out: Size? = none) -> List<Suggestion> {
   suggest(
     sheet,
+    sheet.all_columns().filter(column => column != left_out),
     sheet.headers,
     List.filled_by(sheet.width(), at => type_column(sheet.column(at), none).kind),
   )
 }
 
-fn found_in(text: Str) -> List<Text> {
+fn found_in(text: Str, left_out: Size? = none) -> List<Text> {
   sheet = sheet_of(text)
-  suggest_for(sheet).map(found => {
+  suggest_for(sheet, left_out: left_out).map(found => {
     key = found.key.map(at => copy sheet.headers[at]).join(" + ")
     "{found.name}: {key} > {found.members.map(at => copy sheet.headers[at]).join(", ")}"
   })
@@ -84,4 +85,13 @@ test "a zip code that's nearly as varied as the customers isn't taken for their 
 
 test "a few names in capitals don't change the suggestions" {
   expect found_in(tea_shop_with_capitals()) == found_in(Sample.tea_shop.text)
+}
+
+test "leaving a column out gives the suggestions that deleting it would" {
+  text = each(Sample.all).text
+  sheet = sheet_of(text)
+  for column in sheet.all_columns() {
+    deleted = sheet.only(sheet.all_columns().filter(other => other != column))
+    expect found_in(text, left_out: column) == found_in(deleted.to_csv())
+  }
 }

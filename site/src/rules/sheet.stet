@@ -27,6 +27,11 @@ pub fn Sheet.column(self, column: Size) -> List<Text> {
   @rows.map(row => row[column])
 }
 
+// The sheet with just these columns.
+pub fn Sheet.only(self, columns: [Size]) -> Sheet {
+  Sheet { headers: pick(@headers, columns), rows: @rows.map(row => pick(row, columns)) }
+}
+
 // Writes every cell exactly as it is, with no marks for a spreadsheet's sake.
 pub fn Sheet.to_csv(self) -> Text {
   var writer = csv.Writer.for_programs(',')
