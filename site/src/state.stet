@@ -58,7 +58,8 @@ pub live called_different = @decisions.differences
 
 pub live column_doubts = doubts.in_sheet(@pasted.sheet)
 
-// `written` has the fixes, and `corrected` also has each column spelled as its kind is.
+// `written` has the fixes, and `corrected` also has each column spelled as its kind is. Both still
+// have the columns that are left out, so show or hand over only `kept_columns`.
 pub live written = corrections.with_fixes(@pasted.sheet, @fixes, @trims)
 live typed = corrections.with_kinds(@written, @chosen_kinds, @column_doubts)
 pub live corrected = @typed.sheet
@@ -71,7 +72,8 @@ pub live stages = Stages {
   kinds: @kinds,
 }
 
-pub live changes = corrections.changes(@pasted.sheet, @fixes)
+pub live changes =
+  corrections.changes(@pasted.sheet, @fixes).filter(change => @kept_columns.has(change.column))
 
 pub live design = Schema.of(@plan, @main_name, @headers, @kinds)
 pub live column_names = @design.column_names
@@ -132,6 +134,15 @@ pub fn replan(next: Plan?) -> ignorable Bool {
   }
 
   next is not none
+}
+
+pub fn leave_out(column: Size) {
+  next = @plan.without_column(column) else return
+  removed = @design.tables.filter(table => table.key.has(column)).map(table => copy table.name)
+  replan(next)
+  for name in removed {
+    toasts.show("Removed the table {name}, whose key had {@column_names[column]}.", kind: :warning)
+  }
 }
 
 pub fn fix(take new_fixes: List<Fix>) { set_fixes(@fixes + new_fixes) }

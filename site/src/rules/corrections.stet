@@ -61,9 +61,9 @@ fn trimmed(row: [Text]) -> Row {
   row.map(cell => Text(unicode.trim(cell)))
 }
 
-// How many cells begin or end with a space.
-pub fn count_untrimmed(sheet: Sheet) -> Int {
-  sheet.rows.sum(row => row.count(cell => unicode.trim(cell).size != cell.size))
+// How many cells in these columns begin or end with a space.
+pub fn count_untrimmed(sheet: Sheet, columns: [Size]) -> Int {
+  sheet.rows.sum(row => columns.count(at => unicode.trim(row[at]).size != row[at].size))
 }
 
 // Only `with_kinds` makes one, so the SQL can rely on how its cells are spelled.

@@ -8,7 +8,8 @@ test "fixes and trimming change only their own cells" {
   expect with_fixes(sheet_of(pasted), fixes, true).rows
     == [["Ada", "94107", "$5"], ["Bo", "10001", "7.5"]]
   expect with_fixes(sheet_of(pasted), [], false) == sheet_of(pasted)
-  expect count_untrimmed(sheet_of(pasted)) == 1
+  expect count_untrimmed(sheet_of(pasted), [0, 1, 2]) == 1
+  expect count_untrimmed(sheet_of(pasted), [1, 2]) == 0
 }
 
 test "a code that's typed into a column of numbers turns it to text" {

@@ -1,4 +1,4 @@
-// The second step, where each column's name and kind are checked.
+// The second step, where each column's name and kind are checked, or it's left out.
 import icons { Icon }
 import widgets/toasts
 import ../rules/corrections
@@ -19,7 +19,15 @@ pub view ColumnsStep() {
   >
     <ReadingNotes/>
     <ul class="card">
-      for column in state.written.all_columns() { <ColumnRow column={column}/> }
+      for column in state.written.all_columns() {
+        <li tabindex="-1">
+          if state.kept_columns.has(column) {
+            <KeptColumn column={column}/>
+          } else {
+            <LeftOutColumn column={column}/>
+          }
+        </li>
+      }
     </ul>
     view preview() { <SheetGrid/> }
     view next() { <NextButton step={:tables} label="Find the tables"/> }
@@ -27,7 +35,7 @@ pub view ColumnsStep() {
 }
 
 view ReadingNotes() {
-  live untrimmed = corrections.count_untrimmed(state.pasted.sheet)
+  live untrimmed = corrections.count_untrimmed(state.pasted.sheet, state.kept_columns)
 
   if state.pasted.run_on_line is some(line) {
     <p class="alert warning" role="alert">
@@ -54,7 +62,7 @@ view ReadingNotes() {
   }
 }
 
-view ColumnRow(column: Size) {
+view KeptColumn(column: Size) {
   live header = state.pasted.sheet.headers[column]
   live kind = state.kinds[column]
   live written = state.written.column(column)
@@ -67,19 +75,39 @@ view ColumnRow(column: Size) {
     state.column_doubts[column],
   )
 
-  <li>
-    <input
-      class="identifier"
-      aria-label="Name of {@header}"
-      spellcheck="false"
-      value={state.column_names[column]}
-      on.change={rename(column, value)}
-    />
-    <select aria-label="Type of {@header}" value={@kind} on.change={choose(column, value)}>
-      for choice in @choices { <option value={choice.name}>{choice.label}</option> }
-    </select>
-    <RemarkLine column={column} remark={@remark} written={@written}/>
-  </li>
+  <input
+    class="identifier"
+    aria-label="Name of {@header}"
+    spellcheck="false"
+    value={state.column_names[column]}
+    on.change={rename(column, value)}
+  />
+  <select aria-label="Type of {@header}" value={@kind} on.change={choose(column, value)}>
+    for choice in @choices { <option value={choice.name}>{choice.label}</option> }
+  </select>
+  <RemarkLine column={column} remark={@remark} written={@written}/>
+  <button
+    class="ghost small"
+    aria-label="Leave out {@header}"
+    disabled={state.kept_columns.size == 1}
+    on.click={state.leave_out(column)}
+  >
+    "Leave out"
+  </button>
+}
+
+view LeftOutColumn(column: Size) {
+  <p class="left-out muted">
+    <s class="identifier">{state.column_names[column]}</s>
+    <span class="badge">"Left out"</span>
+  </p>
+  <button
+    class="small"
+    aria-label="Bring back {state.pasted.sheet.headers[column]}"
+    on.click={state.replan(state.plan.with_column(column))}
+  >
+    "Bring back"
+  </button>
 }
 
 view RemarkLine(column: Size, remark: Remark, written: [Text]) {

@@ -54,7 +54,7 @@ pub view Outputs(dump: Dump, script: Str) {
         :joined => <Rows
           label="The joined tables"
           id_name="Row"
-          columns={state.corrected.all_columns()}
+          columns={dump.schema.plan.columns()}
           rows={dump.database.join()}
         />
         :join_query => <div class="code">

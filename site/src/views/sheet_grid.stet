@@ -14,9 +14,8 @@ live disputed = Set.of(state.unsettled.flat_map(exception => {
 }))
 
 pub view SheetGrid() {
-  live rows =
-    List.filled_by(state.corrected.rows.size, at => cells.numbered(at, state.corrected.rows[at]))
-  live order = state.corrected.all_columns()
+  live rows = List.filled_by(state.corrected.rows.size, at => numbered_row(at))
+  live order = state.kept_columns
   live table = data_table.table(@rows, row => "{row.number}", columns_in(@order), is_paged: false)
 
   <section class="sheet" aria-label="The sheet">
@@ -41,8 +40,8 @@ pub view ExceptionGrid(exception: Exception) {
 }
 
 pub view RowsInQuestion(positions: [Size], leading: [Size], subject: Str) {
-  live rows = positions.map(at => cells.numbered(at, state.corrected.rows[at]))
-  live order = leading + state.corrected.all_columns().filter(column => not leading.has(column))
+  live rows = positions.map(at => numbered_row(at))
+  live order = leading + state.kept_columns.filter(column => not leading.has(column))
   live table = data_table.table(@rows, row => "{row.number}", columns_in(@order), is_paged: false)
 
   <section class="sheet in-question" aria-label="The rows in question">
@@ -54,6 +53,10 @@ pub view RowsInQuestion(positions: [Size], leading: [Size], subject: Str) {
     </header>
     <EditableRows table={@table} order={@order} label="Rows in question"/>
   </section>
+}
+
+fn numbered_row(at: Int) -> NumberedRow {
+  cells.numbered(at, pick(state.corrected.rows[at], state.kept_columns))
 }
 
 fn columns_in(order: [Size]) -> List<data_table.Column> {
@@ -83,11 +86,12 @@ view EditableRows(table: data_table.table<NumberedRow>, order: [Size], label: St
       }
     }
   </data_table.Table>
-  if @editing is some(row) and state.written.rows.get(row) is some(written) {
+  if @editing is some(row) and state.written.rows.get(row) is some(whole) {
+    written = pick(whole, state.kept_columns)
     <ValuesDialog
       key={written}
       title="Row {row + 1}"
-      labels={state.column_names}
+      labels={state.design.names_of(state.kept_columns)}
       initial={written}
       on.save={save_row(row, written, value)}
       on.close={@editing = none}
@@ -97,8 +101,10 @@ view EditableRows(table: data_table.table<NumberedRow>, order: [Size], label: St
 
 fn save_row(row: Size, before: Row, after: Row) {
   var fixes = List<Fix>()
-  for column, value in after {
-    if value != before[column] { fixes.push(Fix { row, column, value }) }
+  for at, value in after {
+    if value != before[at] {
+      fixes.push(Fix { row, column: state.kept_columns[at], value })
+    }
   }
 
   state.fix(fixes)

@@ -68,7 +68,11 @@ view Finished(dump: Dump) {
     <div>
       <button
         class="link"
-        on.click={download("corrected.csv", "text/csv", state.corrected.to_csv())}
+        on.click={download(
+          "corrected.csv",
+          "text/csv",
+          state.corrected.only(state.kept_columns).to_csv(),
+        )}
       >
         "Download the corrected sheet as CSV"
       </button>

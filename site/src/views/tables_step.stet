@@ -97,7 +97,7 @@ view OwnTableDialog(on.close) {
         <ColumnPicker
           label="Key"
           chosen={@key_columns}
-          offered={state.corrected.all_columns()}
+          offered={state.kept_columns}
           on.change={@key_columns = value}
         />
       </div>

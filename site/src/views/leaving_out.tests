@@ -1,0 +1,159 @@
+// Leaving a column out, as every step of the page shows it.
+import csv
+import test_tabs { BrowserTab, css, role }
+import ./helpers {
+  corrected_cells, look_alike_cards, make_table, questions, shown_column, with_sample, with_sheet,
+}
+
+with test_tabs
+
+const cards = "Item,Card,Qty\ntea,4111 1111,2\ntea,5500 0000,2"
+
+fn go_to(tab: BrowserTab, step: Str) { tab.click(css(".bar [role=tab]", text: step)) }
+
+fn leave_out(tab: BrowserTab, header: Str) {
+  go_to(tab, "Columns")
+  tab.click("Leave out {header}")
+}
+
+fn accept_all(tab: BrowserTab) {
+  for button in ["Find the tables", "Accept all", "Check every row"] { tab.click(button) }
+}
+
+fn headings(tab: BrowserTab) -> List<Text> { tab.texts(css(".cells th"))[1..] }
+
+// Each table's name and columns, as the diagram has them.
+fn tables(tab: BrowserTab) -> List<Text> {
+  go_to(tab, "Tables")
+  List.filled_by(tab.count(css("g.table")), at => {
+    tab.texts(css("g.table:nth-of-type({at + 1}) :is(.title, .name)")).join(" ")
+  })
+}
+
+fn exceptions(tab: BrowserTab) -> List<Text> {
+  tab.click(css(".bar [role=tab]:nth-of-type(4)"))
+  questions(tab)
+}
+
+// The two scripts, the corrected CSV and the join query.
+fn results(tab: BrowserTab) -> List<Text> {
+  go_to(tab, "SQL")
+  for button in [
+    "PostgreSQL",
+    "Download",
+    "SQLite",
+    "Download",
+    "Download the corrected sheet as CSV",
+    "Join query",
+  ] {
+    tab.click(button)
+  }
+
+  tab.downloads().last_items(3).map(file => file.text()) + tab.texts(css(".outputs .code"))
+}
+
+test "a column that's left out before the tables are found is in nothing that she takes" {
+  set_time_limit(120s)
+  tab = with_sample("Tea shop orders")
+  tab.click("Leave out Address")
+  accept_all(tab)
+  expect tables(tab).sorted() == [
+    "customers customer_email customer_name zip",
+    "order_lines id order_no sku qty",
+    "orders order_no order_date customer_email",
+    "products sku product unit_price",
+    "zips zip city state",
+  ]
+  expect exceptions(tab) == ["05401 has 2 versions of city", "0027 has 2 versions of unit_price"]
+
+  tab.click("Go with the majority")
+  taken = results(tab)
+  expect taken.size == 4
+  for text in taken {
+    expect text.lower_ascii().contains("zip")
+    expect not text.contains("Linden") and not text.lower_ascii().contains("address")
+  }
+
+  expect csv.rows(taken[2], ',').map(row => row.size) == List.filled(37, 11)
+  tab.click("Joined back")
+  expect headings(tab).size == 11 and tab.has_text(role(:status), "exactly: 36 rows")
+  expect tab.texts(css(".cells .value"))[3..5] == ["Maya Okafor", "02134"]
+}
+
+test "a column goes from an accepted table with its exception, and one Undo puts it back" {
+  set_time_limit(120s)
+  tab = with_sample("Tea shop orders")
+  accept_all(tab)
+  before = tables(tab)
+  expect before.has("products sku product unit_price") and exceptions(tab).size == 3
+
+  leave_out(tab, "Unit price")
+  expect tables(tab) == before.map(table => table.replace(" unit_price", ""))
+  expect exceptions(tab).size == 2
+
+  tab.click("Undo")
+  expect tables(tab) == before and exceptions(tab).size == 3
+}
+
+test "a column comes back to its place in the main table, with its name, type and corrections" {
+  set_time_limit(120s)
+  tab = with_sample("Tea shop orders")
+  accept_all(tab)
+  tab.click("Go with the majority")
+  go_to(tab, "Columns")
+  tab.type("Name of Unit price", "price")
+  tab.press("enter")
+  tab.click("Leave out Unit price")
+  go_to(tab, "Exceptions")
+  expect corrected_cells(tab) == ["row 24, address", "row 34, city"]
+  tab.reload()
+  expect corrected_cells(tab) == ["row 24, address", "row 34, city"]
+
+  go_to(tab, "Columns")
+  expect tab.texts(css(".card li:nth-child(11) .left-out > *")) == ["price", "Left out"]
+  tab.click("Bring back Unit price")
+  expect headings(tab)[10] == "price" and tab.value("Type of Unit price") == "decimal"
+  expect shown_column(tab, 11)[14] == "11.00"
+  expect tables(tab).has("order_lines id order_no sku price qty")
+  expect exceptions(tab) == [] and corrected_cells(tab).size == 3
+
+  tab.click("Undo")
+  expect tab.is_visible("Bring back Unit price")
+}
+
+test "a table stays when it has only its key left" {
+  set_time_limit(120s)
+  tab = with_sample("Pottery class bookings")
+  accept_all(tab)
+  before = questions(tab)
+  expect before.size == 3 and before.has("Sam Lee has 2 versions of phone")
+
+  leave_out(tab, "Phone")
+  expect tables(tab).has("students student")
+  expect exceptions(tab) == before.filter(question => not question.contains("Sam Lee"))
+  expect tab.texts(css(".exceptions .says small")) == ["row 18", "row 18"]
+  expect tab.is_disabled("Apply the split")
+}
+
+test "keys that only differed in a column that's left out agree" {
+  tab = with_sheet("Customer,City,Note,Item\nAda Novak,Boston,vip,tea\nAda Novk,Boston,late,cup")
+  make_table(tab, "customer", ["city", "note"])
+  go_to(tab, "Exceptions")
+  expect look_alike_cards(tab) == []
+
+  leave_out(tab, "Note")
+  go_to(tab, "Exceptions")
+  expect look_alike_cards(tab) == ["Ada Novk looks like Ada Novak"]
+  expect not tab.screen().contains("vip")
+}
+
+test "rows that become the same both stay, and the last column can't be left out" {
+  tab = with_sheet(cards)
+  tab.click("Leave out Card")
+  expect results(tab)[2] == "Item,Qty\r\ntea,2\r\ntea,2\r\n"
+
+  go_to(tab, "Columns")
+  expect not tab.is_disabled("Leave out Item")
+  tab.click("Leave out Qty")
+  expect tab.is_disabled("Leave out Item") and headings(tab) == ["item"]
+}
