@@ -38,12 +38,16 @@ test "saved decisions that don't suit their sheet are dropped" {
   expect tab.is_visible("Check the columns")
 }
 
-test "work that was saved before there were look-alikes still opens" {
+test "work that was saved before there were look-alikes, or columns left out, still opens" {
   tab = with_sample("Tea shop orders")
   for button in ["Find the tables", "Accept all", "Check every row"] { tab.click(button) }
   saved = tab.stored(:local, "project") else panic("it was saved")
-  older = saved.replace(`,"differences":[]`, "")
-  expect older != saved
+  var older = copy saved
+  for field in [`,"left_out":[]`, `,"differences":[]`][..each(1, 2)] {
+    expect older.contains(field)
+    older = older.replace(field, "")
+  }
+
   tab.store(:local, "project", older)
   tab.reload()
   expect tab.is_visible("3 left to settle")
@@ -95,6 +99,16 @@ test "no run of clicks and keys breaks the page" {
   tab = with_sample(each("Tea shop orders", "Pottery class bookings"))
   for button in ["Find the tables", "Accept all"] { tab.click(button) }
   if each(false, true) { tab.click("Check every row") }
+  tab.run_random_steps(60)
+}
+
+test "no run of clicks and keys breaks the page once columns are left out" {
+  set_time_limit(180s)
+  tab = with_sample("Tea shop orders")
+  for button in ["Find the tables", "Accept all", "Back", "Leave out Address", "Leave out Zip"] {
+    tab.click(button)
+  }
+
   tab.run_random_steps(60)
 }
 

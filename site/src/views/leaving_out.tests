@@ -1,8 +1,9 @@
 // Leaving a column out, as every step of the page shows it.
 import csv
-import test_tabs { BrowserTab, css, role }
+import test_tabs { BrowserTab, css, open_tab, role }
 import ./helpers {
-  corrected_cells, look_alike_cards, make_table, questions, shown_column, with_sample, with_sheet,
+  corrected_cells, edit_cell, look_alike_cards, make_table, questions, shown_column, with_sample,
+  with_sheet,
 }
 
 with test_tabs
@@ -156,4 +157,91 @@ test "rows that become the same both stay, and the last column can't be left out
   expect not tab.is_disabled("Leave out Item")
   tab.click("Leave out Qty")
   expect tab.is_disabled("Leave out Item") and headings(tab) == ["item"]
+}
+
+test "a row that has nothing else is still a row of the CSV" {
+  tab = with_sheet("Item,Note\ntea,\n,call back\njam,")
+  tab.click("Leave out Note")
+  expect results(tab)[2] == "Item\r\ntea\r\n\"\"\r\njam\r\n"
+}
+
+test "leaving out a key removes its table and tells her, and one Undo restores both" {
+  set_time_limit(120s)
+  tab = with_sample("Pottery class bookings")
+  accept_all(tab)
+  before = tables(tab)
+  leave_out(tab, "Rate")
+  expect tab.is_visible("Removed the table class_fees, whose key had rate.")
+  expect tables(tab).sorted() == [
+    "bookings id booked_on student class_code fee paid",
+    "classes class_code class day teacher_email",
+    "students student phone",
+    "teachers teacher_email teacher",
+  ]
+
+  tab.click("Undo")
+  expect tables(tab) == before
+}
+
+test "no other column gets its name, or changes its own" {
+  tab = with_sheet("ID,Name,name\n1,a,b")
+  for button in ["Leave out ID", "Leave out Name"] { tab.click(button) }
+  tab.type("Name of name", "id")
+  tab.press("enter")
+  expect tab.is_visible("Another column is already called id.")
+  expect tables(tab) == ["records row_id name_2"]
+
+  go_to(tab, "Columns")
+  for button in ["Bring back Name", "Bring back ID"] { tab.click(button) }
+  expect headings(tab) == ["id", "name", "name_2"]
+}
+
+test "it isn't edited, searched, counted for trimming or offered to a table" {
+  tab = with_sheet(cards.replace("4111", " 4111"))
+  expect tab.is_visible("Trim the spaces round 1 cell")
+  tab.click("Leave out Card")
+  expect not tab.is_visible("Trim the spaces round 1 cell") and not tab.screen().contains("4111")
+
+  tab.click("Edit row 1")
+  expect tab.texts(css("dialog label")) == ["item", "qty"]
+  tab.click("Cancel")
+  edit_cell(tab, 2, "qty", "3")
+  tab.type("Search the sheet", "5500")
+  expect shown_column(tab, 2) == []
+  tab.click("Bring back Card")
+  expect tab.texts(css(".cells .value")) == ["tea", "5500 0000", "3"]
+
+  for button in ["Undo", "Find the tables", "Make your own"] { tab.click(button) }
+  for field in ["Key", "Other columns"] {
+    tab.type(field, "t")
+    expect tab.texts(role(:option)) == ["item", "qty"]
+    tab.type(field, "card")
+    expect not tab.is_visible(role(:option, "card"))
+    tab.press("tab")
+  }
+}
+
+test "a double click doesn't bring it straight back, or leave out the next one" {
+  tab = with_sheet(cards)
+  tab.double_click("Leave out Item")
+  expect headings(tab) == ["card", "qty"]
+}
+
+test "another tab can leave out a key or a disputed column at any step" {
+  set_time_limit(120s)
+  tab = with_sample("Tea shop orders")
+  accept_all(tab)
+  step = each(2..6)
+  if step == 5 { tab.click("Go with the majority") }
+  tab.click(css(".bar [role=tab]:nth-of-type({step})"))
+  if step == 5 { tab.click("Joined back") }
+
+  other = open_tab("/", browser: "other")
+  other.store(:local, "project", tab.stored(:local, "project") else panic("it was saved"))
+  other.reload()
+  other.click(css(".bar [role=tab]:nth-of-type(2)"))
+  for header in ["Address", "Zip"] { other.click("Leave out {header}") }
+  other.click(css(".bar [role=tab]:nth-of-type({step})"))
+  tab.store(:local, "project", other.stored(:local, "project") else panic("it was saved"))
+  expect headings(tab).has("city") and not headings(tab).any(name => name is "address" | "zip")
 }
