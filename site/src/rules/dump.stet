@@ -130,7 +130,13 @@ pub proof fn joins_back(dump: Dump, at: Int, row: Row) {
       dump.schema.plan.left_out.has(column) or row[column] == cell
     }
 
-  if is_joined(row, at, dump.schema.tables, dump.contents) { agrees_from(dump, at, row, 0) }
+  if is_joined(row, at, dump.schema.tables, dump.contents) {
+    agrees_from(dump, at, row, 0)
+  } else if every column, cell in dump.database.source[at] {
+    dump.schema.plan.left_out.has(column) or row[column] == cell
+  } {
+    joins_if_agreeing(dump, at, row)
+  }
 }
 
 // No foreign key is broken: if a row has the whole key of a table that it links to, that table has

@@ -90,7 +90,14 @@ fn all_but(width: Size, left_out: [Size]) -> List<Size> {
 }
 
 // The columns that aren't left out, from left to right.
-pub fn Plan.columns(self) -> List<Size> { all_but(@width, @left_out) }
+pub fn Plan.columns(self) -> List<Size> {
+  claim every column in result { column < @width }
+  claim every column in 0..@width { result.has(column) == not @left_out.has(column) }
+  claim every at in 1..result.size { result[at - 1] < result[at] }
+  claim @width == 0 or not result.is_empty()
+
+  all_but(@width, @left_out)
+}
 
 fn has_all(group: Group, columns: [Size]) -> Bool {
   columns.all(column => group.key.has(column) or group.members.has(column))
@@ -198,6 +205,12 @@ pub fn Plan.with_name(self, key: [Size], name: Str) -> Plan? {
 // Leaves a column out, or returns none if it's the last. A table whose key has it is removed, since
 // the rest of that key wouldn't tell its rows apart.
 pub fn Plan.without_column(self, column: Size) -> Plan? {
+  claim if result is some(next) {
+    next.width == @width and every other: Size {
+      next.left_out.has(other) == (other == column or @left_out.has(other))
+    }
+  }
+
   var rest = copy self
   for group in @groups {
     if group.key.has(column) { rest = try rest.without_group(group.key) }
@@ -211,5 +224,11 @@ pub fn Plan.without_column(self, column: Size) -> Plan? {
 
 // Brings a column back, to the main table.
 pub fn Plan.with_column(self, column: Size) -> Plan? {
+  claim if result is some(next) {
+    next.width == @width and next.groups == @groups and every other: Size {
+      next.left_out.has(other) == (other != column and @left_out.has(other))
+    }
+  }
+
   Plan.of(@width, @groups, @left_out.filter(other => other != column))
 }

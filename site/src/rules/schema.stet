@@ -22,6 +22,10 @@ pub type Schema {
   claim links_point_back(@tables)
   claim has_every_link(@tables)
   claim leaves_none_unlinked(@tables)
+  // A column is in some table unless it's left out, and then it's in none.
+  claim every column in 0..@plan.width {
+    (any table in @tables { table.columns.has(column) }) == not @plan.left_out.has(column)
+  }
   claim @column_names.size == @plan.width and @kinds.size == @plan.width
   // A database refuses a name or a column that comes twice.
   claim @tables.all_distinct(table => table.name)
@@ -91,6 +95,24 @@ pub fn Schema.of(plan: Plan, main_name: Str, headers: [Text], kinds: [Kind]) -> 
   column_names = names.made_distinct(headers.map(header => names.column_name(header)))
   id_name = names.unused(if column_names.has("id") { "row_id" } else { "id" }, column_names)
   Schema { plan, tables, column_names, kinds, id_name }
+}
+
+// No change to the plan, such as leaving a column out or bringing it back, changes a column's name
+// or kind, or the name of the main table's id.
+pub proof fn columns_outlast_plans(
+  one: Plan,
+  other: Plan,
+  name: Str,
+  headers: [Text],
+  kinds: [Kind],
+) {
+  require headers.size == kinds.size == one.width == other.width
+
+  spec before = Schema.of(one, name, headers, kinds)
+  spec after = Schema.of(other, name, headers, kinds)
+
+  claim before.column_names == after.column_names and before.id_name == after.id_name
+  claim before.kinds == after.kinds
 }
 
 spec fn is_sound(tables: [Table]) -> Bool {

@@ -29,6 +29,9 @@ pub fn Sheet.column(self, column: Size) -> List<Text> {
 
 // The sheet with just these columns.
 pub fn Sheet.only(self, columns: [Size]) -> Sheet {
+  claim result.headers == cells_in(@headers, columns) and result.rows.size == @rows.size
+  claim every at, row in @rows { result.rows[at] == cells_in(row, columns) }
+
   Sheet { headers: pick(@headers, columns), rows: @rows.map(row => pick(row, columns)) }
 }
 

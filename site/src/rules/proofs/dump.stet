@@ -82,3 +82,25 @@ proof fn key_decides(one: Row, other: Row, group: Group, table: Table, rows: [Ro
   require cells_in(one, table.key) == cells_in(other, table.key)
   claim cells_in(one, table.columns) == cells_in(other, table.columns)
 }
+
+// No table has a column that's left out, so a row joins whatever it has there.
+proof fn joins_if_agreeing(dump: Dump, at: Int, row: Row) {
+  require 0 <= at < dump.database.source.size and row.size == dump.schema.plan.width
+
+  spec original = dump.database.source[at]
+
+  require every column, cell in original {
+    dump.schema.plan.left_out.has(column) or row[column] == cell
+  }
+
+  claim is_joined(row, at, dump.schema.tables, dump.contents)
+
+  prove every table in dump.schema.tables {
+    every column in table.columns { cells_in(row, [column]) == cells_in(original, [column]) }
+  }
+
+  prove every table in dump.schema.tables {
+    cells_in(row, table.columns) == cells_in(original, table.columns)
+      and cells_in(row, table.key) == cells_in(original, table.key)
+  }
+}
