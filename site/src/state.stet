@@ -162,20 +162,34 @@ fn set_fixes(take next: List<Fix>) {
   correct(@decisions.with_fixes(@pasted.sheet, @column_doubts, next))
 }
 
+pub fn set_trims(is_on: Bool) {
+  chosen_before = copy @chosen_kinds
+  decide(@decisions.with_trims(@pasted.sheet, @column_doubts, is_on))
+  for column, chosen in @chosen_kinds {
+    if chosen != chosen_before[column] { ask_for_type(column) }
+  }
+}
+
 // One odd value can turn a whole column to text, which she needs to know.
 fn correct(take next: Decisions) {
   (kinds_before, chosen_before) = (copy @kinds, copy @chosen_kinds)
   decide(next)
   for column, kind in @kinds {
-    if kind == kinds_before[column] { continue }
-    news = if @chosen_kinds[column] == chosen_before[column] {
-      "is now read as {kind.noun}"
-    } else {
-      "now reads another way, so it's text until you choose its type"
+    // It's no news that a merge has kept a column as text, if it has never been anything else.
+    was_typed = @decisions.earlier_kinds.get(column) is not some(:text)
+    if was_typed and @chosen_kinds[column] != chosen_before[column] {
+      ask_for_type(column)
+    } else if kind != kinds_before[column] {
+      toasts.show("{@column_names[column]} is now read as {kind.noun}.", kind: :warning)
     }
-
-    toasts.show("{@column_names[column]} {news}.", kind: :warning)
   }
+}
+
+fn ask_for_type(column: Size) {
+  toasts.show(
+    "{@column_names[column]} now reads another way, so it's text until you choose its type.",
+    kind: :warning,
+  )
 }
 
 pub fn call_different(take difference: Difference) {

@@ -167,14 +167,10 @@ fn reads_both_ways(cells: [Text], one: Kind, other: Kind) -> Bool {
   as_one != as_other
 }
 
-// Whether a change to a column gives it the other decimal mark or order of dates, and it has a cell
-// whose value depends on that.
-pub fn turns_round(before: [Text], after: [Text], chosen: Kind?, doubts: [Doubt]) -> Bool {
-  if before == after { return false }
-
-  was = type_column(before, chosen, doubts: doubts).kind
-  now = type_column(after, chosen, doubts: doubts).kind
-  are_at_odds(was, now) and after.any(cell => reads_both_ways([copy cell], was, now))
+// Whether a column that was read as one kind now has the other decimal mark or order of dates, and
+// has a cell whose value depends on that.
+pub fn turns_round(cells: [Text], was: Kind, now: Kind) -> Bool {
+  are_at_odds(was, now) and cells.any(cell => reads_both_ways([copy cell], was, now))
 }
 
 fn has_both_answers(cells: [Text]) -> Bool {

@@ -1,6 +1,7 @@
 // What's kept between visits: the text that was pasted, and what has been decided about it.
 // Everything else that the page shows is worked out from these.
 import json { Json }
+import unicode
 import ./corrections { Fix }
 import ./differences { Difference }
 import ./kinds { Doubt, Kind, turns_round, type_column }
@@ -20,7 +21,8 @@ pub Step is Json
 
 pub data Source is Json { title: Text, text: Text, has_headers: Bool }
 
-// `step` is here so that Undo returns to where a decision was made.
+// `step` is here so that Undo returns to where a decision was made. For each column whose cells
+// have changed, `earlier_kinds` has the last kind other than text that it had before that, if any.
 pub data Decisions is Json {
   step: Step,
   headers: List<Text>,
@@ -30,6 +32,7 @@ pub data Decisions is Json {
   plan: Plan,
   main_name: Text,
   differences: List<Difference> = [],
+  earlier_kinds: Map<Size, Kind> = Map(),
 }
 
 pub data Project is Json { source: Source, decisions: Decisions }
@@ -69,24 +72,53 @@ pub fn Decisions.suit(self, sheet: Sheet) -> Bool {
     and @fixes.all(fix => fix.row < sheet.rows.size and fix.column < sheet.width())
 }
 
-// One cell may be all that shows whether 1,200 is 1.2, or 3/4/2026 is in April. If a fix to it
-// shows the opposite, either could be the slip, so the column is text until she chooses.
 pub fn Decisions.with_fixes(
   self,
   pasted: Sheet,
   doubts: [List<Doubt>],
   take fixes: List<Fix>,
 ) -> Decisions {
+  @with_cells(pasted, doubts, fixes, @trims)
+}
+
+pub fn Decisions.with_trims(self, pasted: Sheet, doubts: [List<Doubt>], trims: Bool) -> Decisions {
+  @with_cells(pasted, doubts, @fixes, trims)
+}
+
+// One cell may be all that shows whether 1,200 is 1.2, or 3/4/2026 is in April. If a change to it
+// shows the opposite, either could be the slip, so the column is text until she chooses. That's so
+// however long the column has been text in between.
+fn Decisions.with_cells(
+  self,
+  pasted: Sheet,
+  doubts: [List<Doubt>],
+  take fixes: List<Fix>,
+  trims: Bool,
+) -> Decisions {
   before = corrections.with_fixes(pasted, @fixes, @trims)
-  after = corrections.with_fixes(pasted, fixes, @trims)
-  var next = Decisions { ..self, fixes }
+  after = corrections.with_fixes(pasted, fixes, trims)
+  var next = Decisions { ..self, fixes, trims }
   for column, chosen in @kinds {
-    if turns_round(before.column(column), after.column(column), chosen, doubts[column]) {
-      next.kinds[column] = Kind.text
-    }
+    (old_cells, cells) = (before.column(column), after.column(column))
+    if cells == old_cells { continue }
+
+    var was = type_column(old_cells, chosen, doubts: doubts[column]).kind
+    if was == :text { was = @earlier_kind(pasted, column, doubts[column]) }
+    next.earlier_kinds[column] = was
+
+    now = type_column(cells, chosen, doubts: doubts[column]).kind
+    if turns_round(cells, was, now) { next.kinds[column] = Kind.text }
   }
 
   next
+}
+
+// Work that an older version saved has no earlier kinds, but it began with the pasted cells.
+fn Decisions.earlier_kind(self, pasted: Sheet, column: Size, doubts: [Doubt]) -> Kind {
+  if @earlier_kinds.get(column) is some(kind) { return kind }
+
+  cells: List<Text> = pasted.column(column).map(cell => Text(unicode.trim(cell)))
+  type_column(cells, @kinds[column], doubts: doubts).kind
 }
 
 // A merge may take away the one cell that kept its column text. If another kind would make one
@@ -128,5 +160,5 @@ pub fn Decisions.with_plan(self, next: Plan) -> Decisions {
 
 // Whether starting over would lose anything.
 pub fn Decisions.has_work(self, first: Decisions) -> Bool {
-  self != Decisions { ..first, step: @step }
+  self != Decisions { ..first, step: @step, earlier_kinds: @earlier_kinds }
 }

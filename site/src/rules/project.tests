@@ -97,7 +97,7 @@ fn after(act: Act, decisions: Decisions, pasted: Sheet, are_dates: Bool) -> Deci
     ])
     :put_back(row) =>
       decisions.with_fixes(pasted, doubted, decisions.fixes.filter(it => it.row != row))
-    :switch_trimming => Decisions { ..decisions, trims: not decisions.trims }
+    :switch_trimming => decisions.with_trims(pasted, doubted, not decisions.trims)
     :reload => json.try_decode<Decisions>(json.encode(decisions)) else panic("it was just saved")
     :choose(kind) => Decisions { ..decisions, kinds: [kind, none] }
   }

@@ -6,7 +6,6 @@ import ../rules/doubts { Question }
 import ../rules/exceptions { fill }
 import ../rules/kinds { Kind }
 import ../rules/names
-import ../rules/project { Decisions }
 import ../rules/remarks { Remark }
 import ../state
 import ./sheet_grid { SheetGrid }
@@ -52,11 +51,7 @@ view ReadingNotes() {
   }
   if @untrimmed > 0 {
     <label>
-      <input
-        type="checkbox"
-        checked={state.decisions.trims}
-        on.change={state.decide(Decisions { ..state.decisions, trims: checked })}
-      />
+      <input type="checkbox" checked={state.decisions.trims} on.change={state.set_trims(checked)}/>
       "Trim the spaces round {@untrimmed.with_noun("cell", "cells")}"
     </label>
   }

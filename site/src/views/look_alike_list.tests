@@ -125,6 +125,7 @@ test "merging away a column's only odd cell doesn't make one key of 1 and 1.0" {
   tab = with_customers("Customer,City\n1,Ayr\n1.0,Ayr\n20,Ely\n2 0,Ely")
   tab.click(each(merge_all, "Keep 20 over 2 0"))
   expect shown_column(tab, 1) == ["1", "1.0", "20", "20"]
+  expect not tab.screen().contains("now reads another way")
 }
 
 test "a merge may change its column's type if that unites nothing else" {

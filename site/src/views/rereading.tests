@@ -1,5 +1,5 @@
 // Corrections that would have a column's other cells read another way.
-import test_tabs { BrowserTab }
+import test_tabs { BrowserTab, role }
 import ./helpers { edit_cell, shown_column, with_sheet }
 
 with test_tabs
@@ -57,4 +57,22 @@ test "emptying one date and typing another doesn't swap day and month in the res
 
   tab.type("Type of Day", "Date, month first")
   expect shown_column(tab, 2) == ["2026-03-04", "2026-04-13"]
+}
+
+test "the sofa keeps its price if an older version saved the first edit" {
+  tab = with_sheet(furniture)
+  edit_cell(tab, 2, "price", "tbc")
+  saved = tab.stored(:local, "project") else panic("it was saved")
+  older = saved.replace(`,"earlier_kinds":[[1,"decimal_comma"]]`, "")
+  expect older != saved
+  tab.store(:local, "project", older)
+  tab.reload()
+  edit_cell(tab, 2, "price", "3 €")
+  expect_sofa_waits(tab)
+}
+
+test "switching trimming off and on again leaves no work to ask about" {
+  tab = with_sheet(furniture.replace("2,50", " 2,50"))
+  for button in [trimming, trimming, "Back", "Forget it"] { tab.click(button) }
+  expect tab.is_disabled(role(:tab, "Columns"))
 }
