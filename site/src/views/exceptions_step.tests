@@ -1,6 +1,7 @@
 import test_tabs { BrowserTab, css, role }
 import ./helpers {
-  edit_cell, make_table, questions, shown_cells, shown_column, with_sample, with_sheet,
+  corrected_cells, edit_cell, make_table, questions, shown_cells, shown_column, with_sample,
+  with_sheet,
 }
 
 with test_tabs
@@ -213,4 +214,36 @@ test "two rows of seven aren't a majority, and nor are two of four" {
   expect tab.is_visible("4 cells corrected")
   expect questions(tab) == ["A has 6 versions of price", "B has 3 versions of price"]
   expect tab.is_disabled("Apply the split")
+}
+
+const phones = """
+  Customer,Phone
+  Ada,n/a
+  Ada,n/a
+  Ada,555-0101
+  Bob,-
+  Bob,-
+  Bob,555-0102
+  Cy,555-0103
+  Cy,555-0103
+  Cy,N/A
+  Di,555-0104
+  Di,555-0104
+  Di,-
+  """
+
+test "the majority leaves a card that a placeholder would win, and she can keep either version" {
+  tab = with_sheet(phones)
+  make_table(tab, "customer", ["phone"])
+  tab.click("Check every row")
+  expect questions(tab).size == 4 and tab.is_visible("Settles 2. Empty cells have no vote.")
+
+  tab.click("Go with the majority")
+  expect corrected_cells(tab) == ["row 9, phone", "row 12, phone"]
+  expect questions(tab) == ["Ada has 2 versions of phone", "Bob has 2 versions of phone"]
+
+  (ada, bob) = each(("n/a", "555-0102"), ("555-0101", "-"))
+  for kept in [ada, bob] { tab.click("Keep {kept}") }
+  expect shown_column(tab, 2)
+    == [ada, bob, "555-0103", "555-0104"].flat_map(phone => List.filled(3, Text(phone)))
 }
