@@ -41,6 +41,12 @@ pub fn Exception.moved_rows(self) -> List<Size> {
   @versions.flat_map(version => copy version.moved)
 }
 
+// A cell that stands in for a value, such as n/a, a dash or nothing at all.
+fn is_placeholder(cell: Str) -> Bool {
+  unicode.trim(cell).equals_no_case_ascii("n/a")
+    or not cell.chars.list().any(char => unicode.is_letter(char) or unicode.is_digit(char))
+}
+
 // The votes that are cast in one of the columns in question, and those that a value gets there.
 spec fn votes_cast(versions: [Version], at: Int) -> Int {
   versions.sum(it => if it.values[at] == "" { 0 } else { it.rows.size - it.moved.size })
@@ -58,6 +64,10 @@ pub fn Exception.has_majority(self) -> Bool {
     every at, value in @versions[0].values {
       value != "" and 2 * votes_for(@versions, at, value) > votes_cast(@versions, at)
     }
+  }
+
+  claim if result {
+    every value in @versions[0].values { not is_placeholder(value) }
   }
 
   @versions.size > 1

@@ -225,3 +225,64 @@ test "a key is settled just if a value has more than half of its votes" (
   expect with_fixes(stages.written, follow_majority(stages, plan), false).column(1) == expected
   expect find_all(stages, plan).any(it => it.has_majority()) == (expected != cells)
 }
+
+table Entry | text: Str  | is_real: Bool {
+  phone     | "555-0101" | true
+  unknown   | "unknown"  | true
+  zero      | "0"        | true
+  initials  | "NA"       | true
+  longer    | "n/a yet"  | true
+  chinese   | "无"       | true
+  arabic    | "٣"        | true
+  lower     | "n/a"      | false
+  mixed     | "N/a"      | false
+  spaced    | " N/A "    | false
+  dash      | "—"        | false
+  marks     | "?? -"     | false
+  space     | " "        | false
+  empty     | ""         | false
+}
+
+test "most rows' value is written to the rest just if it isn't a placeholder" {
+  (most, odd, trims) = (each(Entry.all), each(Entry.all), each(true, false))
+  pasted = sheet_of("who\tphone\nAda\t{most.text}\nAda\t{odd.text}\nAda\t{most.text}")
+  stages = staged(pasted, trims: trims)
+  expected = if most.is_real and odd != most {
+    fill([1], [1], [Text(most.text)])
+  } else if odd.is_real and stages.written.rows[0][1] == "" {
+    fill([0, 2], [1], [Text(odd.text)])
+  } else {
+    []
+  }
+
+  plan = plan_of(2, [([0], [1])])
+  expect follow_majority(stages, plan) == expected
+  expect find_all(stages, plan).any(it => it.has_majority()) == (expected != [])
+}
+
+test "the majority never writes a placeholder, whatever the tables" (
+  entries: [Entry; 2],
+  drawn: List<[Value; 4]>,
+  wishes: List<Wish>,
+) {
+  rows: List<Row> = drawn.map(row => {
+    row.map(value => Text(if value == :blank { "" } else { entries[Int(value) - 1].text }))
+  })
+
+  pasted = Sheet.of(["w", "x", "y", "z"], rows) else panic("each row has four cells")
+  for plan in [plan_of(4, [([0], [1, 2]), ([1], [2])]), generated_plan(wishes)] {
+    for fix in follow_majority(staged(pasted, trims: false), plan) {
+      expect entries.any(entry => entry.is_real and entry.text == fix.value)
+    }
+  }
+}
+
+test "a placeholder still votes, and only holds up a card if it would be written" {
+  tied = sheet_of("who,phone\nAda,n/a\nAda,-\nAda,555\nAda,555")
+  expect follow_majority(staged(tied), plan_of(2, [([0], [1])])) == []
+
+  for (phone, expected) in [("n/a", fill([2], [2], ["Ayr"])), ("555", [])] {
+    sheet = sheet_of("who,phone,city\nAda,n/a,Ayr\nAda,n/a,Ayr\nAda,{phone},Ely")
+    expect follow_majority(staged(sheet), plan_of(3, [([0], [1, 2])])) == expected
+  }
+}
