@@ -58,7 +58,7 @@ spec fn votes_for(versions: [Version], at: Int, value: Str) -> Int {
 
 // Whether the first version beats all the others, and has more than half of the votes in each
 // column. Empty cells have no vote, or an address that was typed once and left blank on a
-// customer's other rows would be erased.
+// customer's other rows would be erased. Other placeholders vote, but never win.
 pub fn Exception.has_majority(self) -> Bool {
   claim if result {
     every at, value in @versions[0].values {
@@ -79,7 +79,7 @@ pub fn Exception.has_majority(self) -> Bool {
 // Versions that differ only in their phones are still on one side about the street.
 fn Exception.wins_each_column(self) -> Bool {
   for at, leading in @versions[0].values {
-    if leading == "" { return false }
+    if is_placeholder(leading) { return false }
 
     var lead = 0
     for done, version in @versions {
