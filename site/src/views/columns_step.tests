@@ -113,6 +113,22 @@ test "she's warned when two ditto marks have made one row of two" {
   )
 }
 
+test "two ditto marks in one row leave its cells in their columns" {
+  rows: List<Row> = [
+    ["Ada", "1 Mill Rd", "Ayr", "tea", "2"],
+    ["Bob", "\"", "\"", "cup", "3"],
+    ["Cy", "\"", "Ely", "\"", "1"],
+    ["Di", "4\tElm St", "Ely", "pot", "5"],
+  ]
+  lines = rows.map(row => row.join("\t").replace("4\tElm St", "\"4\tElm St\""))
+  tab = with_sheet("Name\tStreet\tCity\tItem\tQty\n{lines.join("\n")}")
+  expect shown_column(tab, 4) == ["tea", "cup", "\"", "pot"] and tab.count(css(".alert")) == 0
+
+  tab.click(role(:tab, "SQL"))
+  tab.click("Download the corrected sheet as CSV")
+  expect csv.rows(tab.downloads()[0].text(), ',')[1..] == rows
+}
+
 // A sheet whose first column is called Code.
 fn with_column(cells: List<Text>) -> BrowserTab {
   with_sheet("Code\tNote\n{cells.map(cell => "{cell}\tx").join("\n")}")
