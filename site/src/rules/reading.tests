@@ -104,6 +104,41 @@ test "every copied row is read, or she's told why not" (drawn: List<[Copied; 3]>
   expect is_whole == (reading.run_on_line is none)
 }
 
+test "a copied row that has all its cells keeps each in its column, unless she's told" (
+  drawn: List<[Copied; 4]>,
+) {
+  rows: List<Row> = drawn.map(row => row.map(cell => Text(cell.text)))
+  for row in rows {
+    text = "w\tx\ty\tz\n\"1\n1\"\t2\t3\t4\n\n{row.join("\t")}\n5\t6\t7\t8"
+    reading = read(text) catch :bad_quote(..) { continue }
+    expected: List<Row> = [["1\n1", "2", "3", "4"], row, ["5", "6", "7", "8"]]
+    expect reading.sheet.rows == expected.filter(it => it != ["", "", "", ""])
+    expect reading.short_rows == 0
+  }
+}
+
+test "ditto marks keep their columns in a row that has nothing else, or a cell of several lines" {
+  rows: List<Row> = [["\"", "\"", ""], ["\"", "", "\""], ["\"", "\"", "\"a\nb\""]]
+  lines = rows.map(row => row.join("\t"))
+  for (header, spare) in [("x\ty\tz", ""), ("\u{feff}\n\"x\nx\"\ty\tz", ""), ("x\ty\tz\t", "\t")] {
+    reading = read("{header}\r\n{lines.join("{spare}\r\n")}{spare}")
+    expect reading.sheet.rows == rows and (reading.short_rows, reading.run_on_line) == (0, none)
+  }
+}
+
+test "other quotation marks still hold a cell together" {
+  cases: List<(Text, Row)> = [
+    ("x\ty\tz\n\"a\"\t\"b\"\"\"\tc", ["a", "b\"", "c"]),
+    ("x\ty\tz\n\"a\tb\"\tc\td", ["a\tb", "c", "d"]),
+    ("x\ty\tz\n\"a\tb\"", ["a\tb", "", ""]),
+    ("x\ty\tz\n\"a\tb\tc\"\td", ["a\tb\tc", "d", ""]),
+    ("x\ty\tz\na\t\"b\nc\td\"", ["a", "b\nc\td", ""]),
+    ("x,y,z\na,\",\"", ["a", ",", ""]),
+    ("x;y;z\n\"a\tb\tc\";d", ["a\tb\tc", "d", ""]),
+  ]
+  for (text, row) in cases { expect read(text).sheet.rows == [row] }
+}
+
 test "a cell's own line breaks aren't taken for rows that ran together" {
   expect read("\"Full\nname\"\tAddress\nAda\t\"1 Mill Rd\nAyr\n\nUK\"").run_on_line is none
 }
