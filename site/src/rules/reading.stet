@@ -77,7 +77,27 @@ fn split_lines(text: Str) -> List<Line> fails Problem {
     lines.push(Line { number: reader.line, cells: reader.row })
   }
 
+  if separator == '\t' { split_at_hidden_tabs(edit lines, plain) }
   lines
+}
+
+// Two ditto marks in one row read as quotes, and hide the tabs between them. That shows as a row
+// that's short, though it has just enough tabs.
+fn split_at_hidden_tabs(edit lines: List<Line>, text: Str) {
+  first = lines.find_where(line => used_width(line.cells) > 0) else return
+  width = lines[first].cells.size
+  written = text.lines()
+  for edit line in lines[first + 1..] {
+    if line.cells.size >= width { continue }
+
+    // Marks that are on different lines aren't ditto marks of one row.
+    if line.cells.any(cell => cell.has('\t') and cell.has('\n')) { continue }
+
+    last = line.number + line.cells.sum(cell => cell.count("\n"))
+    whole = written[line.number - 1..last].join("\n")
+    cells: Row = whole.split('\t').list().map(cell => Text(cell))
+    if cells.size == width { line.cells = cells }
+  }
 }
 
 // A line that has only spaces says nothing about the separator.
