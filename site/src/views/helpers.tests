@@ -57,3 +57,8 @@ pub fn look_alike_cards(tab: BrowserTab) -> List<Text> { tab.texts(css(".look-al
 
 // The places of the cells that have been corrected.
 pub fn corrected_cells(tab: BrowserTab) -> List<Text> { tab.texts(css(".corrections small")) }
+
+// The count that each table's "Merge all" gives.
+pub fn offers(tab: BrowserTab) -> List<Text> {
+  tab.texts(css(".merge-all small")).map(text => Text(text.cut_text(", where").0))
+}

@@ -2,18 +2,13 @@ import test_tabs { BrowserTab, css, role }
 import ../rules/helpers as sheets { misspelled_customers, near_misses, tea_shop_with_capitals }
 import ../samples/samples { Sample }
 import ./helpers {
-  corrected_cells, edit_cell, look_alike_cards, make_table, questions, shown_column, with_customers,
-  with_sheet,
+  corrected_cells, edit_cell, look_alike_cards, make_table, offers, questions, shown_column,
+  with_customers, with_sheet,
 }
 
 with test_tabs
 
 const merge_all = "Merge all in customers"
-
-// The count that each table's "Merge all" gives.
-fn offers(tab: BrowserTab) -> List<Text> {
-  tab.texts(css(".merge-all small")).map(text => Text(text.cut_text(", where").0))
-}
 
 fn with_all_accepted(sheet: Str) -> BrowserTab {
   tab = with_sheet(sheet)

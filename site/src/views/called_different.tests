@@ -1,0 +1,50 @@
+// "Merge all" in one table, after she has called two keys different in another.
+import test_tabs { BrowserTab, css, role }
+import ./helpers { corrected_cells, look_alike_cards, make_table, offers, shown_column, with_sheet }
+
+with test_tabs
+
+const orders = """
+  Customer,City,Item,Price
+  Jan Li,Boston,tea,5
+  Jan Li,Boston,cup,8
+  Janli,Boston,tea,5
+  Ada,Ayr,tea,5
+  ADA,Ayr,tea,5
+  """
+
+fn with_two_tables() -> BrowserTab {
+  tab = with_sheet(orders)
+  make_table(tab, "customer", ["city"])
+  make_table(tab, "customer", ["price"], second_key: "item")
+  tab.click("Check every row")
+  tab
+}
+
+fn expect_only_ada_merged(tab: BrowserTab, table: Str) {
+  expect offers(tab).all(offer => offer == "Merges 1 key")
+  tab.click("Merge all in {table}")
+  expect corrected_cells(tab) == ["row 5, customer"] and offers(tab) == []
+  expect shown_column(tab, 1) == ["Jan Li", "Jan Li", "Janli", "Ada", "Ada"]
+}
+
+test "two customers stay two in a table that has a longer key, unless she merges them by hand" {
+  tab = with_two_tables()
+  expect offers(tab) == ["Merges 2 keys", "Merges 2 keys"]
+  tab.click("They're different: Janli and Jan Li")
+  expect_only_ada_merged(tab, "customer_prices")
+  tab.click("Apply the split")
+  expect tab.texts(css(".order .number")) == ["3 rows", "4 rows", "5 rows"]
+
+  tab.click("Back")
+  expect look_alike_cards(tab) == ["Janli + tea looks like Jan Li + tea"]
+  tab.click("Keep Jan Li + tea over Janli + tea")
+  expect shown_column(tab, 1)[2] == "Jan Li"
+}
+
+test "two longer keys stay two when customers are merged" {
+  tab = with_two_tables()
+  tab.click("They're different: Janli + tea and Jan Li + tea")
+  expect_only_ada_merged(tab, "customers")
+  expect look_alike_cards(tab) == ["Janli looks like Jan Li"]
+}
