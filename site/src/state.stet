@@ -94,8 +94,15 @@ fn look_alikes_in(group: Group) -> LookAlikes {
   look_alikes.find(@corrected, @kinds, group, apart_in(group))
 }
 
-pub fn apart_in(group: Group) -> List<Apart> {
+fn apart_in(group: Group) -> List<Apart> {
   differences.apart_in(@called_different, group.key, @stages, @trims)
+}
+
+// The merges that "Merge all" makes in a table.
+pub fn sure_merges(found: LookAlikes) -> Merges {
+  key = found.group.key
+  elsewhere = differences.apart_elsewhere(@called_different, key, @stages, @fixes, @trims)
+  merging.sure_merges(found.keys, key, @kinds, apart_in(found.group), elsewhere)
 }
 
 // It's none while any row contradicts the plan. All the SQL comes from this.

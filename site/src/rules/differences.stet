@@ -1,10 +1,11 @@
 // Her answers that two keys are different things.
 import json { Json }
 import unicode
+import ./corrections { Fix }
 import ./exceptions { Stages }
 import ./kinds { type_column }
 import ./sheet { Row, Sheet, pick }
-import ./table_keys { Apart, TableKey }
+import ./table_keys { Apart, RowsApart, TableKey, gists }
 
 // `columns` are those of the table's key. The cells are kept as they were written, so that the
 // answer still stands if a column is later read as another kind.
@@ -41,9 +42,67 @@ pub fn apart_in(
     .map(it => (respelled(it.one, key, stages, trims), respelled(it.other, key, stages, trims)))
 }
 
+// Her answers about the other tables whose keys share a column with this one, even those that she
+// has removed.
+pub fn apart_elsewhere(
+  differences: [Difference],
+  key: [Size],
+  stages: Stages,
+  fixes: [Fix],
+  trims: Bool,
+) -> List<RowsApart> {
+  elsewhere = differences.filter(it => it.columns != key and it.columns.any(at => key.has(at)))
+  holders = holders_in(Set.of(elsewhere.flat_map(it => copy it.columns)), stages, fixes, trims)
+  elsewhere.map(it => RowsApart {
+    columns: it.columns,
+    one: rows_of(respelled(it.one, it.columns, stages, trims), it.columns, stages, holders),
+    other: rows_of(respelled(it.other, it.columns, stages, trims), it.columns, stages, holders),
+  })
+}
+
+// For a column and a spelling, the rows that have it there or ever have had.
+type Holders = Map<(Size, Text), Set<Size>>
+
+fn holders_in(columns: Set<Size>, stages: Stages, fixes: [Fix], trims: Bool) -> Holders {
+  var holders = Holders()
+  for column in columns {
+    for row, cells in stages.corrected.rows {
+      for cell in [copy cells[column], tidied(stages.pasted.rows[row][column], trims)] {
+        holders.get_or_insert((column, copy cell), Set()).add(row)
+      }
+    }
+  }
+
+  for fix in fixes {
+    if not columns.has(fix.column) { continue }
+    holders.get_or_insert((fix.column, tidied(fix.value, trims)), Set()).add(fix.row)
+  }
+
+  holders
+}
+
+// A row that had a key, and still matches it, counts as that key's. Otherwise one "Merge all" could
+// respell it, and the next unite it with the other.
+fn rows_of(key: Row, columns: [Size], stages: Stages, holders: Holders) -> List<Row> {
+  var rows = List<Size>()
+  for at, cell in key {
+    found = holders.get((columns[at], copy cell)) else return []
+    rows = if at == 0 { found.keys() } else { rows.filter(row => found.has(row)) }
+  }
+
+  wanted = gists(key, columns, stages.kinds)
+  rows
+    .map(row => copy stages.corrected.rows[row])
+    .filter(row => gists(pick(row, columns), columns, stages.kinds) == wanted)
+}
+
+fn tidied(cell: Str, trims: Bool) -> Text {
+  if trims { unicode.trim(cell) } else { cell }
+}
+
 fn respelled(cells: Row, columns: [Size], stages: Stages, trims: Bool) -> Row {
   List.filled_by(cells.size, at => {
-    cell = Text(if trims { unicode.trim(cells[at]) } else { cells[at] })
+    cell = tidied(cells[at], trims)
     kind = stages.kinds[columns[at]]
     typed = type_column([copy cell], kind)
     if typed.kind != kind { return cell }

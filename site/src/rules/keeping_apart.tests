@@ -1,12 +1,12 @@
 // "Merge all" among tables whose keys share columns.
 import ./corrections { Fix, with_fixes }
-import ./differences { Difference, apart_in }
+import ./differences { Difference, apart_elsewhere, apart_in }
 import ./exceptions { Stages }
-import ./helpers { staged }
+import ./helpers { sheet_of, staged }
 import ./merging { Merges, merge, sure_merges }
 import ./plan { Group }
 import ./sheet { Row, Sheet, pick }
-import ./table_keys { keys_of }
+import ./table_keys { RowsApart, keys_of }
 
 // The first three match, and the last matches none.
 table Spelling | text: Str {
@@ -51,14 +51,23 @@ fn Work.call_different(edit self, answer: Answer) -> ignorable Bool {
   true
 }
 
-// The merges that a table would make if it were the only one.
-fn Work.proposed(self, key: List<Size>) -> Merges {
+fn Work.merges(self, key: List<Size>, elsewhere: [RowsApart]) -> Merges {
   stages = @stages()
   keys = keys_of(stages.corrected, stages.kinds, Group { name: "t", key, members: [3] })
-  sure_merges(keys, key, stages.kinds, apart_in(@answers, key, stages, true))
+  sure_merges(keys, key, stages.kinds, apart_in(@answers, key, stages, true), elsewhere)
 }
 
-fn Work.merge_all(self, key: List<Size>) -> Merges { @proposed(key) }
+// The merges that a table would make if it were the only one.
+fn Work.proposed(self, key: List<Size>) -> Merges { @merges(key, []) }
+
+fn Work.merge_all(self, key: List<Size>) -> Merges {
+  @merges(key, apart_elsewhere(@answers, key, @stages(), @fixes, true))
+}
+
+fn Work.press(edit self, key: List<Size>) {
+  new_fixes = merge(@stages(), key, @merge_all(key))
+  @fixes.append(new_fixes)
+}
 
 type Act = call_different(Answer) | merge_all(Table)
 
@@ -70,10 +79,7 @@ test "no run of Merge alls, in any tables, unites two keys that she has called d
   for act in acts {
     match act {
       :call_different(answer) => if work.call_different(answer) { answered.push(answer) }
-      :merge_all(which) => {
-        key = key_of(which)
-        work.fixes.append(merge(work.stages(), key, work.merge_all(key)))
-      }
+      :merge_all(which) => work.press(key_of(which))
     }
 
     rows = copy work.stages().corrected.rows
@@ -121,4 +127,35 @@ test "Merge all skips just the merges that would unite two such keys, alone or w
   })
 
   expect work.merge_all(key) == Map.of_pairs(harmless)
+}
+
+// Rows whose keys all agree, with an answer about the first two.
+fn answered(rows: Str, which: Table) -> Work {
+  var work = Work { pasted: sheet_of("x,y,z,paid\n{rows}") }
+  work.call_different(Answer { which, one: 0, other: 1 })
+  work
+}
+
+test "a third spelling can go into one of the two, but the two don't both go into a third" {
+  one_way = answered("Jan Li,tea\nJanli,tea\nJAN LI,tea", :first)
+  expect one_way.merge_all([0, 1]).keys() == [["JAN LI", "tea"]]
+
+  both_ways =
+    answered("Jan Li,tea\nJanli,tea\nJAN LI,tea\nJAN LI,tea\nJan Li,cup\nJan Li,CUP", :first)
+  expect both_ways.merge_all([0, 1]).keys() == [["Jan Li", "CUP"]]
+}
+
+test "two keys that one Merge all has respelled aren't united by the next" {
+  var work = answered("ADA,tea\nADA,TEA\nAda,cup\nAda,cup\nAda,CUP", :first_two)
+  for key in [key_of(:first), key_of(:second)] { work.press(key) }
+  expect work.stages().corrected.column(0) == List.filled(5, Text("Ada"))
+  expect work.stages().corrected.column(1) == ["tea", "TEA", "cup", "cup", "cup"]
+}
+
+test "an answer is heeded if its key has a date, and not for rows that now have other keys" {
+  var work = answered("Jan Li,1/13/2026\nJanli,01/13/2026", :first_two)
+  expect work.proposed([0]).size == 1 and work.merge_all([0]).is_empty()
+
+  work.fixes = [Fix { row: 0, column: 0, value: "Bo" }, Fix { row: 1, column: 0, value: "BO" }]
+  expect work.merge_all([0]).keys() == [["BO"]]
 }

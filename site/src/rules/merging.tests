@@ -6,7 +6,7 @@ import ./table_keys { keys_of }
 
 fn merge_all(stages: Stages, group: Group, apart: [Apart]) -> List<Fix> {
   keys = keys_of(stages.corrected, stages.kinds, group)
-  merge(stages, group.key, sure_merges(keys, group.key, stages.kinds, apart))
+  merge(stages, group.key, sure_merges(keys, group.key, stages.kinds, apart, []))
 }
 
 fn merge_all_in(text: Str) -> List<Text> {

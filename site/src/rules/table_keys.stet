@@ -14,6 +14,9 @@ pub fn TableKey.label(self) -> Text { @cells.join(" + ") }
 // Two keys that she has called different.
 pub type Apart = (Row, Row)
 
+// The rows of two such keys, which are from these columns.
+pub data RowsApart { columns: List<Size>, one: List<Row>, other: List<Row> }
+
 // A table's whole keys, each before those that it leads.
 pub fn keys_of(sheet: Sheet, kinds: [Kind], group: Group) -> List<TableKey> {
   var rows_by_key = Map<Row, List<Size>>()

@@ -1,5 +1,5 @@
 // "Merge all" in one table, after she has called two keys different in another.
-import test_tabs { BrowserTab, css, role }
+import test_tabs { BrowserTab, css }
 import ./helpers { corrected_cells, look_alike_cards, make_table, offers, shown_column, with_sheet }
 
 with test_tabs
@@ -47,4 +47,24 @@ test "two longer keys stay two when customers are merged" {
   tab.click("They're different: Janli + tea and Jan Li + tea")
   expect_only_ada_merged(tab, "customers")
   expect look_alike_cards(tab) == ["Janli looks like Jan Li"]
+}
+
+test "her answer is heeded after a reload, and while its table is removed" {
+  tab = with_two_tables()
+  for button in ["They're different: Janli and Jan Li", "Back", "Remove customers"] {
+    tab.click(button)
+  }
+
+  tab.reload()
+  tab.click("Check every row")
+  expect_only_ada_merged(tab, "customer_prices")
+}
+
+test "asking again lets the other table merge them" {
+  tab = with_two_tables()
+  for button in ["They're different: Janli and Jan Li", "Ask again about Janli and Jan Li"] {
+    tab.click(button)
+  }
+
+  expect offers(tab) == ["Merges 2 keys", "Merges 2 keys"]
 }

@@ -1,7 +1,6 @@
 // Each table's look-alikes on the Exceptions step, and the way back to them.
 import icons { Icon }
 import ../rules/look_alikes { LookAlikes }
-import ../rules/merging
 import ../state
 import ./cells { tint }
 import ./exception_card { LookAlikeCard }
@@ -39,8 +38,7 @@ pub view LookAlikeLists(current_id: Str, on.select: Text) {
 view LookAlikeList(found: LookAlikes, current_id: Str, on.select: Text) {
   var shown = cards_at_a_time
 
-  live sure =
-    merging.sure_merges(found.keys, found.group.key, state.kinds, state.apart_in(found.group))
+  live sure = state.sure_merges(found)
 
   if found.pairs.is_empty() { return }
 
