@@ -30,3 +30,44 @@ test "a sheet that's replaced by a file too large to save doesn't come back" {
   tab.reload()
   expect tab.is_visible("Read the sheet") and tab.is_disabled(role(:tab, "Columns"))
 }
+
+type Save = usual | from_newer_version | damaged
+type Ending = replace | forget
+
+test "nothing is left of a sheet, however it was saved and whether or not there's room now" {
+  set_time_limit(120s)
+  (save, ending, is_full) = (each(Save.all), each(Ending.all), each(false, true))
+  tab = with_sheet(cards)
+  saved = tab.stored(:local, "project") else panic("it was saved")
+  tab.store(:local, "project", match save {
+    :usual => saved
+    :from_newer_version => saved.replace(`"trims":`, `"novelty":1,"trims":`)
+    :damaged => saved.replace(`"trims":true`, `"trims":7`)
+  })
+
+  // A damaged save shows no sheet, so there's none to forget until she has opened one.
+  if save == :damaged and ending == :forget { tab.click("Read the sheet") }
+  tab.click(role(:tab, "Paste"))
+  expect keys_with_card(tab) != []
+
+  tab.set_storage_full(is_full)
+  tab.click(if ending == :replace { "Tea shop orders" } else { "Forget it" })
+  expect keys_with_card(tab) == []
+  expect tab.is_visible("Check the columns") == (ending == :replace)
+
+  tab.reload()
+  expect tab.is_visible("Check the columns") == (ending == :replace and not is_full)
+}
+
+test "a second tab lets go of the old sheet too, and doesn't save it again" {
+  tab = with_sheet(cards)
+  other = open_tab("/")
+  expect other.is_visible("Leave out Card")
+
+  tab.click("Back")
+  tab.set_storage_full(true)
+  tab.click("Tea shop orders")
+  tab.set_storage_full(false)
+  expect other.is_disabled(role(:tab, "Columns")) and not other.is_visible("Carry on")
+  expect tab.is_visible("Leave out Zip") and keys_with_card(tab) == []
+}
