@@ -18,10 +18,12 @@ import ./rules/sheet { Sheet }
 import ./rules/table_keys { Apart }
 import ./samples/samples { first_main_name }
 
+const project_key = "project"
+
 var history = undo.History<Decisions>.new(max_steps: 200)
 
 live saved =
-  storage.slot("project", Project.empty(), shows_notice: false, on.outside_change: @history.clear())
+  storage.slot(project_key, Project.empty(), shows_notice: false, on.outside_change: @history.clear())
 
 pub live has_save_failed = @saved.has_failed
 pub live can_undo = @history.can_undo()
@@ -114,13 +116,24 @@ fn applied(sheet: TypedSheet, chosen: Plan, name: Str, titles: [Text]) -> Dump? 
 
 pub fn open(new_source: Source, sheet: Sheet) {
   name = first_main_name(new_source.text)
-  @history.clear()
+  erase()
   @saved.set(Project { source: new_source, decisions: Decisions.first(sheet, name) })
 }
 
 pub fn forget() {
-  @history.clear()
+  erase()
   @saved.set(Project.empty())
+}
+
+// Saving over a project isn't enough. That save may fail, and the slot keeps copies of what it
+// couldn't wholly read, under keys such as "project.unread".
+fn erase() {
+  @history.clear()
+  for key in Storage.keys(:local) {
+    if key.cut('.').0 == project_key { _ = Storage.set(:local, key, none) }
+  }
+
+  @saved.read_again()
 }
 
 pub fn go_to(next: Step) { save(Decisions { ..@decisions, step: next }) }

@@ -46,7 +46,12 @@ test "nothing is left of a sheet, however it was saved and whether or not there'
   })
 
   // A damaged save shows no sheet, so there's none to forget until she has opened one.
-  if save == :damaged and ending == :forget { tab.click("Read the sheet") }
+  tab.reload()
+  if save == :damaged and ending == :forget {
+    tab.paste("Your sheet", cards)
+    tab.click("Read the sheet")
+  }
+
   tab.click(role(:tab, "Paste"))
   expect keys_with_card(tab) != []
 
@@ -70,4 +75,12 @@ test "a second tab lets go of the old sheet too, and doesn't save it again" {
   tab.set_storage_full(false)
   expect other.is_disabled(role(:tab, "Columns")) and not other.is_visible("Carry on")
   expect tab.is_visible("Leave out Zip") and keys_with_card(tab) == []
+}
+
+test "a sheet that's opened again is saved again, and her choice of database stays" {
+  tab = with_sheet(cards)
+  tab.store(:local, "dialect", `"sqlite"`)
+  for button in ["Back", "Read the sheet"] { tab.click(button) }
+  tab.reload()
+  expect tab.is_visible("Leave out Card") and tab.stored(:local, "dialect") == `"sqlite"`
 }
