@@ -85,6 +85,15 @@ test "a point or a hyphen that begins a number keeps keys apart" {
   expect offers(tab) == ["Merges 2 keys"]
 }
 
+test "so does a comma that begins a number, and a hyphen before such a comma or point" {
+  keys = "Dx -.5|Dx .5|,5 kg|5 kg|Novak,Ada|Novak, Ada|Flat,5|Flat 5"
+  tab = with_sheet("Code\tShelf\n{keys.replace("|", "\ttop\n")}\ttop")
+  make_table(tab, "code", ["shelf"])
+  tab.click("Check every row")
+  expect look_alike_cards(tab) == ["Novak, Ada looks like Novak,Ada", "Flat 5 looks like Flat,5"]
+  expect offers(tab) == ["Merges 2 keys"]
+}
+
 test "neither sample has a look-alike" {
   expect look_alike_cards(with_all_accepted(each(Sample.all).text)) == []
 }
