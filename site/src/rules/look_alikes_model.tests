@@ -6,13 +6,13 @@ import ./sheet { Row, Sheet }
 const names: List<Text> = [
   "Novak", "novak", "NO-VÁK", "Novk", "novk.", "Nvoak", "Novac", "Ovakn", "Nova", "Novak-",
   "Novak 1", "Novak 1.1", "novak 11", "Novk 11", "", "Novak .1", "novak.1", "Novak -1", "Novk -1",
-  "Novak - 1",
+  "Novak - 1", "Novak ,1", "novak,1", "Novak -.1", "Novak-,1", "Novak - .1",
 ]
 
 const rates: List<Text> = ["Member", "member", "Membr"]
 const cities: List<Text> = ["Boston", "boston", "Troy", ""]
 
-pub type NameIndex = Size where it < 20
+pub type NameIndex = Size where it < 25
 pub type RateIndex = Size where it < 3
 pub type CityIndex = Size where it < 4
 pub data DrawnRow { name: NameIndex, rate: RateIndex, city: CityIndex }
@@ -42,9 +42,12 @@ fn bare(cell: Str) -> List<u8> {
   for at, byte in text.bytes {
     is_at_end = at == 0 or at == text.size - 1
     is_between_digits = not is_at_end and text[at - 1].is_digit() and text[at + 1].is_digit()
-    is_before_number = ".-".has(byte)
-      and written.bytes.get(places[at] + 1) is some('0'..='9')
-      and (places[at] == 0 or written[places[at] - 1] is not 'a'..='z')
+    is_before_number = match written.bytes[places[at]..] {
+      ['-', '.' | ',', '0'..='9', ..] => true
+      ['.' | ',' | '-', '0'..='9', ..] => places[at] == 0 or written[places[at] - 1] is not 'a'..='z'
+      else => false
+    }
+
     counts = is_between_digits or (is_at_end and byte == '-') or is_before_number
     if not ".,'-".has(byte) or counts { kept.push(byte) }
   }

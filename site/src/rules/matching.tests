@@ -70,6 +70,43 @@ test "a point or a hyphen counts with a digit straight after it and no letter st
   }
 }
 
+test "a comma counts where a point would, and so does a hyphen straight before either" {
+  for (one, other, expected) in [
+    (",5 kg", "5 kg", false),
+    (",5 kg", ".5 kg", false),
+    ("Salt ,5 kg", "Salt 5 kg", false),
+    ("Dx -.5", "Dx .5", false),
+    ("Dx -,5", "Dx ,5", false),
+    ("Dx-.5", "Dx .5", false),
+    ("Dx-.5", "DX -.5", true),
+    ("Dx - .5", "Dx .5", true),
+    ("Dx --5", "Dx -5", true),
+    ("Dx -. 5", "Dx 5", true),
+    ("Dx -.x", "Dx x", true),
+    ("Flat,5", "Flat 5", true),
+    ("Flat, 5", "Flat 5", true),
+    ("Novak,Ada", "Novak, Ada", true),
+  ] {
+    expect (one, other, matches(one, other)) == (one, other, expected)
+  }
+}
+
+test "no two ways of writing different amounts match, whatever is round them" {
+  (before, after) = (each("", "Dx ", "(", "3 x ", "a, "), each("", " kg", "%", "."))
+  var amounts = List<Text>()
+  for sign in ["", "-"] {
+    for digits in ["5", "15", ".5", ",5", ".15", ",15", "1.5", "1,5", "0.5", "05"] {
+      amounts.push("{before}{sign}{digits}{after}")
+    }
+  }
+
+  for one in amounts {
+    for other in amounts {
+      expect (one, other, matches(one, other)) == (one, other, one == other)
+    }
+  }
+}
+
 test "cells of other kinds only match when they're equal" {
   for kind in Kind.all.filter(kind => kind != :text) {
     for cell in ["-1.50", "2026-01-02 03:04:05", "true"] { expect gist(cell, kind) == cell }
