@@ -44,10 +44,11 @@ fn folded(written: [Char]) -> (List<Char>, Set<Size>) {
   (chars, number_marks)
 }
 
-// The marks in ".5 mg" and "Temp -5" do, and those in "No.5", "No. 5" and "TEA-01" don't.
+// The marks in ",5 kg", "Temp -5" and "Dx -.5" do, and those in "No.5", "No. 5" and "TEA-01" don't.
 fn begins_number(written: [Char], at: Size) -> Bool {
-  if written[at] is not '.' | '-' { return false }
+  if written[at] is not '.' | ',' | '-' { return false }
   next = written.get(at + 1) else return false
+  if written[at] == '-' and next is '.' | ',' { return begins_number(written, at + 1) }
   if not unicode.is_digit(next) { return false }
 
   // An accent or a vowel sign is part of the letter that it follows.
