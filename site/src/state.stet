@@ -126,13 +126,10 @@ pub fn forget() {
 }
 
 // Saving over a project isn't enough. That save may fail, and the slot keeps copies of what it
-// couldn't wholly read, under keys such as "project.unread".
+// couldn't wholly read.
 fn erase() {
   @history.clear()
-  for key in Storage.keys(:local) {
-    if key.cut('.').0 == project_key { _ = Storage.set(:local, key, none) }
-  }
-
+  for suffix in ["", ".unread", ".replaced"] { _ = Storage.set(:local, "{project_key}{suffix}", none) }
   @saved.read_again()
 }
 

@@ -22,7 +22,8 @@ pub Step is Json
 pub data Source is Json { title: Text, text: Text, has_headers: Bool }
 
 // `step` is here so that Undo returns to where a decision was made. For each column whose cells
-// have changed, `earlier_kinds` has the last kind other than text that it had before that, if any.
+// have changed, `earlier_kinds` has the last kind other than text that it had before that. It's
+// text if the column has never been anything else.
 pub data Decisions is Json {
   step: Step,
   headers: List<Text>,
