@@ -22,8 +22,12 @@ const project_key = "project"
 
 var history = undo.History<Decisions>.new(max_steps: 200)
 
-live saved =
-  storage.slot(project_key, Project.empty(), shows_notice: false, on.outside_change: @history.clear())
+live saved = storage.slot(
+  project_key,
+  Project.empty(),
+  shows_notice: false,
+  on.outside_change: @history.clear(),
+)
 
 pub live has_save_failed = @saved.has_failed
 pub live can_undo = @history.can_undo()
@@ -129,7 +133,10 @@ pub fn forget() {
 // couldn't wholly read.
 fn erase() {
   @history.clear()
-  for suffix in ["", ".unread", ".replaced"] { _ = Storage.set(:local, "{project_key}{suffix}", none) }
+  for suffix in ["", ".unread", ".replaced"] {
+    _ = Storage.set(:local, "{project_key}{suffix}", none)
+  }
+
   @saved.read_again()
 }
 

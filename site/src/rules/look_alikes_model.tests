@@ -44,7 +44,8 @@ fn bare(cell: Str) -> List<u8> {
     is_between_digits = not is_at_end and text[at - 1].is_digit() and text[at + 1].is_digit()
     is_before_number = match written.bytes[places[at]..] {
       ['-', '.' | ',', '0'..='9', ..] => true
-      ['.' | ',' | '-', '0'..='9', ..] => places[at] == 0 or written[places[at] - 1] is not 'a'..='z'
+      ['.' | ',' | '-', '0'..='9', ..] =>
+        places[at] == 0 or written[places[at] - 1] is not 'a'..='z'
       else => false
     }
 
