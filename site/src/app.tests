@@ -1,6 +1,6 @@
 import random
-import test_tabs { css, open_blank_tab, open_tab, role }
-import ./views/helpers { with_sample, with_sheet }
+import test_tabs { BrowserTab, css, open_tab, role }
+import ./views/helpers { accept_all, at_exceptions, go_to, with_sample, with_sheet }
 
 with test_tabs
 
@@ -9,6 +9,7 @@ test "the later steps are closed until there's a sheet, and once it's forgotten"
   expect tab.is_disabled(role(:tab, "Tables"))
   tab.click("Tea shop orders")
   expect not tab.is_disabled(role(:tab, "Tables"))
+  expect tab.texts(role(:tab)) == ["Paste", "Columns", "Tables", "Exceptions", "SQL"]
 
   tab.click("Back")
   tab.click("Forget it")
@@ -17,8 +18,8 @@ test "the later steps are closed until there's a sheet, and once it's forgotten"
 }
 
 test "Undo goes back to the step where the decision was made" {
-  tab = with_sample("Tea shop orders")
-  for button in ["Find the tables", "Accept all", "Check every row", "Undo"] { tab.click(button) }
+  tab = at_exceptions(with_sample("Tea shop orders"))
+  tab.click("Undo")
   expect tab.is_visible("Choose the tables") and tab.is_visible("Keep it as one table")
 }
 
@@ -39,8 +40,7 @@ test "saved decisions that don't suit their sheet are dropped" {
 }
 
 test "work that was saved before there were look-alikes, or columns left out, still opens" {
-  tab = with_sample("Tea shop orders")
-  for button in ["Find the tables", "Accept all", "Check every row"] { tab.click(button) }
+  tab = at_exceptions(with_sample("Tea shop orders"))
   saved = tab.stored(:local, "project") else panic("it was saved")
   var older = copy saved
   for field in [`,"left_out":[]`, `,"differences":[]`][..each(1, 2)] {
@@ -82,14 +82,14 @@ test "on a phone, a step opens at its top" {
 test "another tab can swap in a smaller sheet at any step" {
   set_time_limit(120s)
   small = with_sheet("a,b\n1,2")
-  step = css(".bar [role=tab]:nth-of-type({each(2..6)})")
-  small.click(step)
+  step = each(Step.columns, :tables, :exceptions, :sql)
+  go_to(small, step)
   saved = small.stored(:local, "project") else panic("it was saved")
   heading = small.texts(css("h1"))
 
-  tab = open_tab("/", browser: "other")
-  for button in ["Tea shop orders", "Find the tables", "Accept all"] { tab.click(button) }
-  tab.click(step)
+  tab = with_sample("Tea shop orders", browser: "other")
+  accept_all(tab)
+  go_to(tab, step)
   tab.store(:local, "project", saved)
   expect tab.texts(css("h1")) == heading
 }
@@ -97,7 +97,7 @@ test "another tab can swap in a smaller sheet at any step" {
 test "no run of clicks and keys breaks the page" {
   set_time_limit(180s)
   tab = with_sample(each("Tea shop orders", "Pottery class bookings"))
-  for button in ["Find the tables", "Accept all"] { tab.click(button) }
+  accept_all(tab)
   if each(false, true) { tab.click("Check every row") }
   tab.run_random_steps(60)
 }
@@ -105,11 +105,16 @@ test "no run of clicks and keys breaks the page" {
 test "no run of clicks and keys breaks the page once columns are left out" {
   set_time_limit(180s)
   tab = with_sample("Tea shop orders")
-  for button in ["Find the tables", "Accept all", "Back", "Leave out Address", "Leave out Zip"] {
-    tab.click(button)
-  }
-
+  accept_all(tab)
+  for button in ["Back", "Leave out Address", "Leave out Zip"] { tab.click(button) }
   tab.run_random_steps(60)
+}
+
+fn with_file(text: Str) -> BrowserTab {
+  tab = open_tab("/")
+  tab.add_file("sheet.csv", "text/csv", text.bytes)
+  tab.drop_files("Your sheet", ["sheet.csv"])
+  tab
 }
 
 test "a file of 20,000 rows goes through every step" {
@@ -124,19 +129,8 @@ test "a file of 20,000 rows goes through every step" {
     )
   }
 
-  tab = open_tab("/")
-  tab.add_file("orders.csv", "text/csv", text.bytes)
-  tab.drop_files("Your sheet", ["orders.csv"])
-  for button in [
-    "Find the tables",
-    "Accept all",
-    "Check every row",
-    "Go with the majority",
-    "Apply the split",
-  ] {
-    tab.click(button)
-  }
-
+  tab = at_exceptions(with_file(text))
+  for button in ["Go with the majority", "Apply the split"] { tab.click(button) }
   expect tab.texts(css(".order .number")) == ["300 rows", "200 rows", "2,000 rows", "20,000 rows"]
 }
 
@@ -150,10 +144,7 @@ test "500 look-alikes among 50,000 rows are merged at once" {
     }
   }
 
-  tab = open_tab("/")
-  tab.add_file("customers.csv", "text/csv", text.bytes)
-  tab.drop_files("Your sheet", ["customers.csv"])
-  for button in ["Find the tables", "Accept all", "Check every row"] { tab.click(button) }
+  tab = at_exceptions(with_file(text))
   expect tab.texts(css(".look-alikes h2")) == ["500 look-alikes in customers"]
   tab.click("Merge all in customers")
   expect tab.is_visible("500 cells corrected")

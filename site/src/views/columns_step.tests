@@ -1,7 +1,9 @@
 import csv
 import test_tabs { BrowserTab, css, role }
 import ../rules/sheet { Row }
-import ./helpers { edit_cell, make_table, shown_cells, shown_column, with_sample, with_sheet }
+import ./helpers {
+  edit_cell, go_to, make_table, shown_cells, shown_column, with_sample, with_sheet,
+}
 
 with test_tabs
 
@@ -99,7 +101,7 @@ test "taking all the page's advice about odd cells erases no figure" {
     if tab.count(button) == 1 { tab.click(button) }
   }
 
-  tab.click(role(:tab, "SQL"))
+  go_to(tab, :sql)
   tab.click("Download the corrected sheet as CSV")
   last_row = csv.rows(tab.downloads()[0].text(), ',')[10]
   expect last_row.map(cell => cell.is_empty()) == odd.map(cell => cell == "?")
@@ -124,7 +126,7 @@ test "two ditto marks in one row leave its cells in their columns" {
   tab = with_sheet("Name\tStreet\tCity\tItem\tQty\n{lines.join("\n")}")
   expect shown_column(tab, 4) == ["tea", "cup", "\"", "pot"] and tab.count(css(".alert")) == 0
 
-  tab.click(role(:tab, "SQL"))
+  go_to(tab, :sql)
   tab.click("Download the corrected sheet as CSV")
   expect csv.rows(tab.downloads()[0].text(), ',')[1..] == rows
 }
@@ -138,7 +140,7 @@ fn with_column(cells: List<Text>) -> BrowserTab {
 fn asked(tab: BrowserTab) -> List<Text> { tab.texts(css(".asks span, .asks button")) }
 
 fn script(tab: BrowserTab) -> Text {
-  tab.click(role(:tab, "SQL"))
+  go_to(tab, :sql)
   tab.click("Download")
   tab.downloads()[0].text()
 }
@@ -150,7 +152,7 @@ test "the codes 1.1 and 1.10 are two keys, unless she says that they're decimals
   make_table(tab, "code", ["note"])
   expect script(tab).contains("VALUES\n  ('1.1', 'x'),\n  ('1.10', 'x'),\n  ('1.2', 'x');")
 
-  tab.click(role(:tab, "Columns"))
+  go_to(tab, :columns)
   tab.click("Decimals")
   tab.reload()
   expect shown_column(tab, 1) == ["1.10", "1.10", "1.20"] and asked(tab) == []
@@ -171,7 +173,7 @@ test "other such codes are asked about, and so are those that an odd cell hid" {
 test "a part number keeps its zero, unless she says that it's a date" {
   tab = with_column(["01-15-2100", "02-20-2100"])
   expect script(tab).contains("'01-15-2100'")
-  tab.click(role(:tab, "Columns"))
+  go_to(tab, :columns)
   expect asked(tab) == ["Is 01-15-2100 a date or a code?", "Dates", "Text"]
   tab.click("Dates")
   expect shown_column(tab, 1) == ["2100-01-15", "2100-02-20"]

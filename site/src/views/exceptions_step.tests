@@ -1,21 +1,15 @@
 import test_tabs { BrowserTab, css, role }
 import ./helpers {
-  corrected_cells, edit_cell, make_table, questions, shown_cells, shown_column, with_sample,
-  with_sheet,
+  at_exceptions, corrected_cells, edit_cell, go_to, make_table, questions, shown_cells,
+  shown_column, with_sample, with_sheet,
 }
 
 with test_tabs
 
-fn at_exceptions(sample: Str) -> BrowserTab {
-  tab = with_sample(sample)
-  for button in ["Find the tables", "Accept all", "Check every row"] { tab.click(button) }
-  tab
-}
-
 fn corrections(tab: BrowserTab) -> List<Text> { tab.texts(css(".corrections p")) }
 
 test "the split waits until every exception is settled" {
-  tab = at_exceptions("Tea shop orders")
+  tab = at_exceptions(with_sample("Tea shop orders"))
   expect questions(tab) == [
     "maya@example.com has 2 versions of address",
     "05401 has 2 versions of city",
@@ -38,7 +32,7 @@ test "the split waits until every exception is settled" {
 }
 
 test "the rows in question follow the card that she picks, with the odd one first" {
-  tab = at_exceptions("Tea shop orders")
+  tab = at_exceptions(with_sample("Tea shop orders"))
   tab.click(css(".exceptions li:last-child h2"))
   expect tab.texts(css(".in-question td.row-number")) == ["15", "1", "8", "23", "28", "34"]
 
@@ -47,14 +41,14 @@ test "the rows in question follow the card that she picks, with the odd one firs
 }
 
 test "the rarer version can win, and a double click settles only one exception" {
-  tab = at_exceptions("Tea shop orders")
+  tab = at_exceptions(with_sample("Tea shop orders"))
   tab.double_click("Keep 80 Brighton Ave")
   expect corrections(tab) == List.filled(4, Text("12 Linden St → 80 Brighton Ave"))
   expect tab.is_visible("2 left to settle")
 }
 
 test "the majority settles them in one step, which Undo takes back" {
-  tab = at_exceptions("Tea shop orders")
+  tab = at_exceptions(with_sample("Tea shop orders"))
   tab.click("Go with the majority")
   expect tab.is_visible("3 cells corrected") and questions(tab) == []
   tab.click("Undo")
@@ -62,7 +56,7 @@ test "the majority settles them in one step, which Undo takes back" {
 }
 
 test "a value of her own goes to all the key's rows" {
-  tab = at_exceptions("Tea shop orders")
+  tab = at_exceptions(with_sample("Tea shop orders"))
   tab.click(css(".exceptions li:last-child button", text: "Type something else"))
   tab.type("unit_price", "$12")
   tab.click("Save")
@@ -70,7 +64,7 @@ test "a value of her own goes to all the key's rows" {
 }
 
 test "if both addresses are right, the address belongs to the order" {
-  tab = at_exceptions("Tea shop orders")
+  tab = at_exceptions(with_sample("Tea shop orders"))
   tab.click("Nothing's wrong: leave address in orders")
   expect questions(tab).size == 2 and corrections(tab) == []
   tab.click("Back")
@@ -79,7 +73,7 @@ test "if both addresses are right, the address belongs to the order" {
 }
 
 test "two people with one name are separated by a key that's really new" {
-  tab = at_exceptions("Pottery class bookings")
+  tab = at_exceptions(with_sample("Pottery class bookings"))
   tab.click("Give 0161 496 0190 its own key")
   for (name, refusal) in [
     ("Sam Lee ", "That's the key it has now."),
@@ -97,7 +91,7 @@ test "two people with one name are separated by a key that's really new" {
 }
 
 test "a missing key is filled in from a row that matches, or its row is emptied" {
-  tab = at_exceptions("Pottery class bookings")
+  tab = at_exceptions(with_sample("Pottery class bookings"))
   expect questions(tab)[1] == "A row has class, day and teacher_email but no class_code"
   tab.click(css(".exceptions li:nth-child(2) button", text: "It's H1"))
   expect corrections(tab) == ["(empty) → H1"]
@@ -109,27 +103,23 @@ test "a missing key is filled in from a row that matches, or its row is emptied"
 }
 
 test "keeping 1.205 doesn't make it, and the other rows, a thousand times as much" {
-  tab = with_sheet("Item\tKg\ntea\t1,205\ntea\t1,205\ntea\t1,25{"\njam\t3,405\noats\t5".repeat(3)}")
-  for button in ["Find the tables", "Accept all", "Check every row", "Keep 1.205"] {
-    tab.click(button)
-  }
-
+  sheet = "Item\tKg\ntea\t1,205\ntea\t1,205\ntea\t1,25{"\njam\t3,405\noats\t5".repeat(3)}"
+  tab = at_exceptions(with_sheet(sheet))
+  tab.click("Keep 1.205")
   expect shown_cells(tab)[4..8] == ["tea", "1,205", "jam", "3,405"]
   expect tab.is_visible("kg now reads another way, so it's text until you choose its type.")
 
-  tab.click(role(:tab, "Columns"))
+  go_to(tab, :columns)
   tab.type("Type of Kg", "Decimal, with a comma")
   expect shown_cells(tab)[4..8] == ["tea", "1.205", "jam", "3.405"]
 }
 
 test "keeping 1,200 among weights that she's been asked about doesn't make it twelve hundred" {
-  tab = with_sheet("Item\tKg\ntea\t1,200\ntea\t1,200\ntea\t1,25{"\njam\t3,400\noats\t5".repeat(3)}")
-  for button in ["Find the tables", "Accept all", "Check every row", "Keep 1,200"] {
-    tab.click(button)
-  }
-
+  sheet = "Item\tKg\ntea\t1,200\ntea\t1,200\ntea\t1,25{"\njam\t3,400\noats\t5".repeat(3)}"
+  tab = at_exceptions(with_sheet(sheet))
+  tab.click("Keep 1,200")
   expect shown_cells(tab)[4..8] == ["tea", "1,200", "jam", "3,400"]
-  tab.click(role(:tab, "Columns"))
+  go_to(tab, :columns)
   tab.click("Decimals")
   expect shown_cells(tab)[4..8] == ["tea", "1.200", "jam", "3.400"]
 }

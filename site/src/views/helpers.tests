@@ -1,5 +1,6 @@
 // Steps that the tests of several screens share.
 import test_tabs { BrowserTab, css, open_tab, role }
+import ../rules/project { Step }
 
 pub fn with_sheet(text: Str) -> BrowserTab {
   tab = open_tab("/")
@@ -8,9 +9,26 @@ pub fn with_sheet(text: Str) -> BrowserTab {
   tab
 }
 
-pub fn with_sample(title: Str) -> BrowserTab {
-  tab = open_tab("/")
+pub fn with_sample(title: Str, browser: Str = "tab") -> BrowserTab {
+  tab = open_tab("/", browser: browser)
   tab.click(title)
+  tab
+}
+
+// It goes by the step's place in the bar, since a count may follow its name.
+pub fn go_to(tab: BrowserTab, step: Step) {
+  tab.click(css(".bar [role=tab]:nth-of-type({Int(step) + 1})"))
+}
+
+// Goes on from the Columns step, and accepts every table that's found.
+pub fn accept_all(tab: BrowserTab) {
+  for button in ["Find the tables", "Accept all"] { tab.click(button) }
+}
+
+// Does that, and goes on to the Exceptions step.
+pub fn at_exceptions(take tab: BrowserTab) -> BrowserTab {
+  accept_all(tab)
+  tab.click("Check every row")
   tab
 }
 
@@ -22,7 +40,7 @@ pub fn pick_column(tab: BrowserTab, field: Str, column: Str) {
 }
 
 pub fn make_table(tab: BrowserTab, key: Str, members: List<Text>, second_key: Str? = none) {
-  tab.click(role(:tab, "Tables"))
+  go_to(tab, :tables)
   tab.click("Make your own")
   pick_column(tab, "Key", key)
   if second_key is some(column) { pick_column(tab, "Key", column) }

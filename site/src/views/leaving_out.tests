@@ -1,44 +1,39 @@
 // Leaving a column out, as every step of the page shows it.
 import csv
 import test_tabs { BrowserTab, css, open_tab, role }
+import ../rules/project { Step }
 import ./helpers {
-  corrected_cells, edit_cell, look_alike_cards, make_table, questions, shown_column, with_sample,
-  with_sheet,
+  accept_all, at_exceptions, corrected_cells, edit_cell, go_to, look_alike_cards, make_table,
+  questions, shown_column, with_sample, with_sheet,
 }
 
 with test_tabs
 
 const cards = "Item,Card,Qty\ntea,4111 1111,2\ntea,5500 0000,2"
 
-fn go_to(tab: BrowserTab, step: Str) { tab.click(css(".bar [role=tab]", text: step)) }
-
 fn leave_out(tab: BrowserTab, header: Str) {
-  go_to(tab, "Columns")
+  go_to(tab, :columns)
   tab.click("Leave out {header}")
-}
-
-fn accept_all(tab: BrowserTab) {
-  for button in ["Find the tables", "Accept all", "Check every row"] { tab.click(button) }
 }
 
 fn headings(tab: BrowserTab) -> List<Text> { tab.texts(css(".cells th"))[1..] }
 
 // Each table's name and columns, as the diagram has them.
 fn tables(tab: BrowserTab) -> List<Text> {
-  go_to(tab, "Tables")
+  go_to(tab, :tables)
   List.filled_by(tab.count(css("g.table")), at => {
     tab.texts(css("g.table:nth-of-type({at + 1}) :is(.title, .name)")).join(" ")
   })
 }
 
 fn exceptions(tab: BrowserTab) -> List<Text> {
-  tab.click(css(".bar [role=tab]:nth-of-type(4)"))
+  go_to(tab, :exceptions)
   questions(tab)
 }
 
 // The two scripts, the corrected CSV and the join query.
 fn results(tab: BrowserTab) -> List<Text> {
-  go_to(tab, "SQL")
+  go_to(tab, :sql)
   for button in [
     "PostgreSQL",
     "Download",
@@ -83,8 +78,7 @@ test "a column that's left out before the tables are found is in nothing that sh
 
 test "a column goes from an accepted table with its exception, and one Undo puts it back" {
   set_time_limit(120s)
-  tab = with_sample("Tea shop orders")
-  accept_all(tab)
+  tab = at_exceptions(with_sample("Tea shop orders"))
   before = tables(tab)
   expect before.has("products sku product unit_price") and exceptions(tab).size == 3
 
@@ -98,19 +92,18 @@ test "a column goes from an accepted table with its exception, and one Undo puts
 
 test "a column comes back to its place in the main table, with its name, type and corrections" {
   set_time_limit(120s)
-  tab = with_sample("Tea shop orders")
-  accept_all(tab)
+  tab = at_exceptions(with_sample("Tea shop orders"))
   tab.click("Go with the majority")
-  go_to(tab, "Columns")
+  go_to(tab, :columns)
   tab.type("Name of Unit price", "price")
   tab.press("enter")
   tab.click("Leave out Unit price")
-  go_to(tab, "Exceptions")
+  go_to(tab, :exceptions)
   expect corrected_cells(tab) == ["row 24, address", "row 34, city"]
   tab.reload()
   expect corrected_cells(tab) == ["row 24, address", "row 34, city"]
 
-  go_to(tab, "Columns")
+  go_to(tab, :columns)
   expect tab.texts(css(".card li:nth-child(11) .left-out > *")) == ["price", "Left out"]
   tab.click("Bring back Unit price")
   expect headings(tab)[10] == "price" and tab.value("Type of Unit price") == "decimal"
@@ -124,8 +117,7 @@ test "a column comes back to its place in the main table, with its name, type an
 
 test "a table stays when it has only its key left" {
   set_time_limit(120s)
-  tab = with_sample("Pottery class bookings")
-  accept_all(tab)
+  tab = at_exceptions(with_sample("Pottery class bookings"))
   before = questions(tab)
   expect before.size == 3 and before.has("Sam Lee has 2 versions of phone")
 
@@ -139,11 +131,11 @@ test "a table stays when it has only its key left" {
 test "keys that only differed in a column that's left out agree" {
   tab = with_sheet("Customer,City,Note,Item\nAda Novak,Boston,vip,tea\nAda Novk,Boston,late,cup")
   make_table(tab, "customer", ["city", "note"])
-  go_to(tab, "Exceptions")
+  go_to(tab, :exceptions)
   expect look_alike_cards(tab) == []
 
   leave_out(tab, "Note")
-  go_to(tab, "Exceptions")
+  go_to(tab, :exceptions)
   expect look_alike_cards(tab) == ["Ada Novk looks like Ada Novak"]
   expect not tab.screen().contains("vip")
 }
@@ -153,7 +145,7 @@ test "rows that become the same both stay, and the last column can't be left out
   tab.click("Leave out Card")
   expect results(tab)[2] == "Item,Qty\r\ntea,2\r\ntea,2\r\n"
 
-  go_to(tab, "Columns")
+  go_to(tab, :columns)
   expect not tab.is_disabled("Leave out Item")
   tab.click("Leave out Qty")
   expect tab.is_disabled("Leave out Item") and headings(tab) == ["item"]
@@ -167,8 +159,7 @@ test "a row that has nothing else is still a row of the CSV" {
 
 test "leaving out a key removes its table and tells her, and one Undo restores both" {
   set_time_limit(120s)
-  tab = with_sample("Pottery class bookings")
-  accept_all(tab)
+  tab = at_exceptions(with_sample("Pottery class bookings"))
   before = tables(tab)
   leave_out(tab, "Rate")
   expect tab.is_visible("Removed the table class_fees, whose key had rate.")
@@ -191,7 +182,7 @@ test "no other column gets its name, or changes its own" {
   expect tab.is_visible("Another column is already called id.")
   expect tables(tab) == ["records row_id name_2"]
 
-  go_to(tab, "Columns")
+  go_to(tab, :columns)
   for button in ["Bring back Name", "Bring back ID"] { tab.click(button) }
   expect headings(tab) == ["id", "name", "name_2"]
 }
@@ -229,19 +220,18 @@ test "a double click doesn't bring it straight back, or leave out the next one" 
 
 test "another tab can leave out a key or a disputed column at any step" {
   set_time_limit(120s)
-  tab = with_sample("Tea shop orders")
-  accept_all(tab)
-  step = each(2..6)
-  if step == 5 { tab.click("Go with the majority") }
-  tab.click(css(".bar [role=tab]:nth-of-type({step})"))
-  if step == 5 { tab.click("Joined back") }
+  tab = at_exceptions(with_sample("Tea shop orders"))
+  step = each(Step.columns, :tables, :exceptions, :sql)
+  if step == :sql { tab.click("Go with the majority") }
+  go_to(tab, step)
+  if step == :sql { tab.click("Joined back") }
 
   other = open_tab("/", browser: "other")
   other.store(:local, "project", tab.stored(:local, "project") else panic("it was saved"))
   other.reload()
-  other.click(css(".bar [role=tab]:nth-of-type(2)"))
+  go_to(other, :columns)
   for header in ["Address", "Zip"] { other.click("Leave out {header}") }
-  other.click(css(".bar [role=tab]:nth-of-type({step})"))
+  go_to(other, step)
   tab.store(:local, "project", other.stored(:local, "project") else panic("it was saved"))
   expect headings(tab).has("city") and not headings(tab).any(name => name is "address" | "zip")
 }

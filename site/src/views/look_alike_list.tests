@@ -1,20 +1,14 @@
-import test_tabs { BrowserTab, css, role }
+import test_tabs { BrowserTab, css }
 import ../rules/helpers as sheets { misspelled_customers, near_misses, tea_shop_with_capitals }
 import ../samples/samples { Sample }
 import ./helpers {
-  corrected_cells, edit_cell, look_alike_cards, make_table, offers, questions, shown_column,
-  with_customers, with_sheet,
+  at_exceptions, corrected_cells, edit_cell, go_to, look_alike_cards, make_table, offers, questions,
+  shown_column, with_customers, with_sample, with_sheet,
 }
 
 with test_tabs
 
 const merge_all = "Merge all in customers"
-
-fn with_all_accepted(sheet: Str) -> BrowserTab {
-  tab = with_sheet(sheet)
-  for button in ["Find the tables", "Accept all", "Check every row"] { tab.click(button) }
-  tab
-}
 
 fn expect_four_cards(tab: BrowserTab) {
   expect look_alike_cards(tab) == [
@@ -95,12 +89,13 @@ test "so does a comma that begins a number, and a hyphen before such a comma or 
 }
 
 test "neither sample has a look-alike" {
-  expect look_alike_cards(with_all_accepted(each(Sample.all).text)) == []
+  expect look_alike_cards(at_exceptions(with_sheet(each(Sample.all).text))) == []
 }
 
 test "merging keys of two columns corrects only the cell that differs" {
   row_9 = "0114,R1,Raku firing,Saturday,Amir Nasser,amir@example.org"
-  tab = with_all_accepted(Sample.pottery.text.replace("{row_9},Member", "{row_9},member"))
+  sheet = Sample.pottery.text.replace("{row_9},Member", "{row_9},member")
+  tab = at_exceptions(with_sheet(sheet))
   expect tab.texts(css(".look-alikes h2")) == ["1 look-alike in class_fees"]
   expect look_alike_cards(tab) == ["R1 + member looks like R1 + Member"]
   tab.click("Keep R1 + Member over R1 + member")
@@ -109,18 +104,14 @@ test "merging keys of two columns corrects only the cell that differs" {
 
 test "the tea shop with some names in capitals ends as the sample does" {
   set_time_limit(120s)
-  tab = with_all_accepted(tea_shop_with_capitals())
+  tab = at_exceptions(with_sheet(tea_shop_with_capitals()))
   expect tab.texts(css(".look-alikes h2")) == ["2 look-alikes in customers"]
   tab.click(merge_all)
   expect corrected_cells(tab) == [9, 10, 15].map(row => "row {row}, customer_email")
 
   last_steps = ["Go with the majority", "Apply the split", "Download the corrected sheet as CSV"]
   for button in last_steps { tab.click(button) }
-  sample = test_tabs.open_tab("/", browser: "other")
-  for button in ["Tea shop orders", "Find the tables", "Accept all", "Check every row"] {
-    sample.click(button)
-  }
-
+  sample = at_exceptions(with_sample("Tea shop orders", browser: "other"))
   for button in last_steps { sample.click(button) }
   expect tab.downloads().size == 1 and tab.downloads() == sample.downloads()
 }
@@ -208,19 +199,19 @@ test "the SQL step counts those that are unanswered, and leads back to them" {
   expect tab.is_focused(css("#look-alikes"))
 
   for button in [merge_all, "They're different: SAM LEE and Sam Lee"] { tab.click(button) }
-  tab.click(role(:tab, "SQL"))
+  go_to(tab, :sql)
   expect tab.is_visible("Not yet") and tab.is_visible("1 look-alike is unanswered.")
 
   for button in ["Go to the look-alikes", "Keep Ada Novak over Ada Novk"] { tab.click(button) }
-  tab.click(role(:tab, "SQL"))
+  go_to(tab, :sql)
   expect tab.count(css(".unanswered")) == 0
 }
 
 test "on a phone, the way back shows the look-alikes, though the exceptions come first" {
   set_time_limit(120s)
-  tab = with_all_accepted(tea_shop_with_capitals())
+  tab = at_exceptions(with_sheet(tea_shop_with_capitals()))
   tab.resize(375, 740)
-  tab.click(role(:tab, "SQL"))
+  go_to(tab, :sql)
   tab.click("Go to the look-alikes")
   expect 0.0 <= tab.bounding_box(css(".look-alikes h2")).y < 500.0
   expect not tab.overflows_horizontally(css("html"))

@@ -1,5 +1,5 @@
 import test_tabs { css, open_tab, role }
-import ./helpers { with_sample, with_sheet }
+import ./helpers { go_to, with_sample, with_sheet }
 
 with test_tabs
 
@@ -47,7 +47,7 @@ test "any one decision is asked about before it's forgotten, but a change of ste
   ] {
     expect fresh.contains(before)
     tab.store(:local, "project", fresh.replace(before, after))
-    tab.click(role(:tab, "Paste"))
+    go_to(tab, :paste)
     tab.click("Forget it")
     expect (after, tab.is_visible("Forget “Pasted sheet”?")) == (after, is_work)
     if is_work { tab.click("Cancel") }

@@ -1,6 +1,6 @@
 // What stays in the browser of a sheet that has been replaced or forgotten.
 import test_tabs { BrowserTab, TabStorageArea, open_tab, role }
-import ./helpers { with_sheet }
+import ./helpers { go_to, with_sheet }
 
 with test_tabs
 
@@ -52,7 +52,7 @@ test "nothing is left of a sheet, however it was saved and whether or not there'
     tab.click("Read the sheet")
   }
 
-  tab.click(role(:tab, "Paste"))
+  go_to(tab, :paste)
   expect keys_with_card(tab) != []
 
   tab.set_storage_full(is_full)

@@ -1,5 +1,5 @@
 import test_tabs { BrowserTab, css, role }
-import ./helpers { shown_cells, with_sample, with_sheet }
+import ./helpers { accept_all, at_exceptions, go_to, shown_cells, with_sample, with_sheet }
 
 with test_tabs
 
@@ -14,22 +14,16 @@ const orders = """
   ,,jam
   """
 
-fn with_customers() -> BrowserTab {
-  tab = with_sheet(orders)
-  tab.click("Find the tables")
-  tab.click("Accept customers")
-  tab
-}
-
 fn finished() -> BrowserTab {
-  tab = with_customers()
-  for button in ["Check every row", "Keep 02134", "Apply the split"] { tab.click(button) }
+  tab = at_exceptions(with_sheet(orders))
+  for button in ["Keep 02134", "Apply the split"] { tab.click(button) }
   tab
 }
 
 test "there's no SQL while a row contradicts the split, however she gets there" {
-  tab = with_customers()
-  tab.click(role(:tab, "SQL"))
+  tab = with_sheet(orders)
+  accept_all(tab)
+  go_to(tab, :sql)
   expect tab.texts(role(:alert)) == ["There's no SQL until you've settled 1 exception, in 1 row."]
   expect not tab.is_visible("Download") and not tab.screen().contains("CREATE TABLE")
 
@@ -143,17 +137,8 @@ test "a script that's too long to show is copied and downloaded whole" {
 }
 
 test "the tea shop's script tells PostgreSQL its encoding, so that Inés isn't garbled" {
-  tab = with_sample("Tea shop orders")
-  for button in [
-    "Find the tables",
-    "Accept all",
-    "Check every row",
-    "Go with the majority",
-    "Apply the split",
-    "Download",
-    "SQLite",
-    "Download",
-  ] {
+  tab = at_exceptions(with_sample("Tea shop orders"))
+  for button in ["Go with the majority", "Apply the split", "Download", "SQLite", "Download"] {
     tab.click(button)
   }
 

@@ -1,5 +1,5 @@
-import test_tabs { BrowserTab, css, role }
-import ./helpers { pick_column, with_sample, with_sheet }
+import test_tabs { BrowserTab, css }
+import ./helpers { go_to, pick_column, with_sample, with_sheet }
 
 with test_tabs
 
@@ -96,7 +96,7 @@ test "she's asked before the name that she gave the main table is lost" {
   tab = tea_shop()
   tab.type("Name of order_lines", "sales")
   tab.press("enter")
-  tab.click(role(:tab, "Paste"))
+  go_to(tab, :paste)
   tab.click("Pottery class bookings")
   expect tab.is_visible("Replace “Tea shop orders”?")
 }
