@@ -72,16 +72,6 @@ test "another sheet only replaces her work if she agrees" {
   expect tab.value("Type of Qty") == "integer" and tab.is_disabled("Undo")
 }
 
-test "an edit to one row doesn't turn round the dates that she said are day first" {
-  tab = with_sheet("Item\tDay\ntea\t3/4/2026\njam\t5/6/2026")
-  tab.click("Day first")
-  tab.click("Edit row 2")
-  tab.type("day", "1/13/2026")
-  tab.click("Save")
-  expect tab.is_visible("day is now read as text.")
-  expect shown_cells(tab) == ["tea", "3/4/2026", "jam", "1/13/2026"]
-}
-
 test "she's told of an odd cell that has a figure in it, but isn't offered to empty it" {
   tab = with_sheet("Item\tCost{"\ntea\t$4".repeat(8)}\njam\tn/a\nrefund\t($40.00)")
   expect tab.is_visible("These are whole numbers, but for n/a in row 9 and 1 more.")

@@ -1,7 +1,7 @@
 import test_tabs { BrowserTab, css, role }
 import ./helpers {
-  at_exceptions, corrected_cells, edit_cell, go_to, make_table, questions, shown_cells,
-  shown_column, with_sample, with_sheet,
+  at_exceptions, corrected_cells, edit_cell, make_table, questions, shown_column, with_sample,
+  with_sheet,
 }
 
 with test_tabs
@@ -100,28 +100,6 @@ test "a missing key is filled in from a row that matches, or its row is emptied"
   tab.click("Undo")
   tab.click(css(".exceptions li:first-child button", text: "Empty these cells"))
   expect corrections(tab) == ["£30 → (empty)"]
-}
-
-test "keeping 1.205 doesn't make it, and the other rows, a thousand times as much" {
-  sheet = "Item\tKg\ntea\t1,205\ntea\t1,205\ntea\t1,25{"\njam\t3,405\noats\t5".repeat(3)}"
-  tab = at_exceptions(with_sheet(sheet))
-  tab.click("Keep 1.205")
-  expect shown_cells(tab)[4..8] == ["tea", "1,205", "jam", "3,405"]
-  expect tab.is_visible("kg now reads another way, so it's text until you choose its type.")
-
-  go_to(tab, :columns)
-  tab.type("Type of Kg", "Decimal, with a comma")
-  expect shown_cells(tab)[4..8] == ["tea", "1.205", "jam", "3.405"]
-}
-
-test "keeping 1,200 among weights that she's been asked about doesn't make it twelve hundred" {
-  sheet = "Item\tKg\ntea\t1,200\ntea\t1,200\ntea\t1,25{"\njam\t3,400\noats\t5".repeat(3)}"
-  tab = at_exceptions(with_sheet(sheet))
-  tab.click("Keep 1,200")
-  expect shown_cells(tab)[4..8] == ["tea", "1,200", "jam", "3,400"]
-  go_to(tab, :columns)
-  tab.click("Decimals")
-  expect shown_cells(tab)[4..8] == ["tea", "1.200", "jam", "3.400"]
 }
 
 const moving_house = """

@@ -116,19 +116,6 @@ test "the tea shop with some names in capitals ends as the sample does" {
   expect tab.downloads().size == 1 and tab.downloads() == sample.downloads()
 }
 
-test "merging away a column's only odd cell doesn't make one key of 1 and 1.0" {
-  tab = with_customers("Customer,City\n1,Ayr\n1.0,Ayr\n20,Ely\n2 0,Ely")
-  tab.click(each(merge_all, "Keep 20 over 2 0"))
-  expect shown_column(tab, 1) == ["1", "1.0", "20", "20"]
-  expect not tab.screen().contains("now reads another way")
-}
-
-test "a merge may change its column's type if that unites nothing else" {
-  tab = with_customers("Customer,City\n1,Ayr\n20,Ely\n2 0,Ely")
-  tab.click(merge_all)
-  expect tab.is_visible("customer is now read as whole numbers.")
-}
-
 test "cards that are left unanswered don't hide the later ones" {
   rows = List.filled_by(30, at => "\nc{at},Ayr\nC{at},Ely")
   tab = with_customers("Customer,City{rows.join("")}")

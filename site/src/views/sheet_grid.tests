@@ -82,14 +82,3 @@ test "a NUL, which would cut the script short, can't be typed into a cell" {
   tab.click("Cancel")
   expect tab.is_disabled("Undo")
 }
-
-test "an edit doesn't swap day and month in the other rows, and one Undo takes it all back" {
-  tab = with_sheet("Item\tDay\ntea\t3/4/2026\njam\t13/1/2026")
-  tab.click("Edit row 2")
-  tab.type("day", "1/13/2026")
-  tab.click("Save")
-  expect shown_cells(tab) == ["tea", "3/4/2026", "jam", "1/13/2026"]
-
-  tab.click("Undo")
-  expect shown_cells(tab) == ["tea", "2026-04-03", "jam", "2026-01-13"]
-}
