@@ -151,3 +151,15 @@ test "500 look-alikes among 50,000 rows are merged at once" {
   tab.click("Apply the split")
   expect tab.texts(css(".order .number")) == ["10,000 rows", "50,000 rows"]
 }
+
+test "Undo goes back 200 decisions" {
+  set_time_limit(300s)
+  tab = with_sheet("Item,Qty\ntea,4")
+  for number in 1..=201 {
+    tab.type("Name of Qty", "q{number}")
+    tab.press("enter")
+  }
+
+  for _ in 0..200 { tab.click("Undo") }
+  expect tab.value("Name of Qty") == "q1" and tab.is_disabled("Undo")
+}

@@ -13,8 +13,8 @@ const orders = """
   ADA,Ayr,tea,5
   """
 
-fn with_two_tables() -> BrowserTab {
-  tab = with_sheet(orders)
+fn with_two_tables(sheet: Str) -> BrowserTab {
+  tab = with_sheet(sheet)
   make_table(tab, "customer", ["city"])
   make_table(tab, "customer", ["price"], second_key: "item")
   tab.click("Check every row")
@@ -29,7 +29,7 @@ fn expect_only_ada_merged(tab: BrowserTab, table: Str) {
 }
 
 test "two customers stay two in a table that has a longer key, unless she merges them by hand" {
-  tab = with_two_tables()
+  tab = with_two_tables(orders)
   expect offers(tab) == ["Merges 2 keys", "Merges 2 keys"]
   tab.click("They're different: Janli and Jan Li")
   expect_only_ada_merged(tab, "customer_prices")
@@ -43,14 +43,14 @@ test "two customers stay two in a table that has a longer key, unless she merges
 }
 
 test "two longer keys stay two when customers are merged" {
-  tab = with_two_tables()
+  tab = with_two_tables(orders)
   tab.click("They're different: Janli + tea and Jan Li + tea")
   expect_only_ada_merged(tab, "customers")
   expect look_alike_cards(tab) == ["Janli looks like Jan Li"]
 }
 
 test "her answer is heeded after a reload, and while its table is removed" {
-  tab = with_two_tables()
+  tab = with_two_tables(orders)
   for button in ["They're different: Janli and Jan Li", "Back", "Remove customers"] {
     tab.click(button)
   }
@@ -61,10 +61,17 @@ test "her answer is heeded after a reload, and while its table is removed" {
 }
 
 test "asking again lets the other table merge them" {
-  tab = with_two_tables()
+  tab = with_two_tables(orders)
   for button in ["They're different: Janli and Jan Li", "Ask again about Janli and Jan Li"] {
     tab.click(button)
   }
 
   expect offers(tab) == ["Merges 2 keys", "Merges 2 keys"]
+}
+
+test "her answer is heeded for a key that was pasted with spaces round it" {
+  tab = with_two_tables("Customer,City,Item,Price\nJan Li,Boston,tea,5\n Janli ,Boston,tea,5")
+  expect offers(tab) == ["Merges 1 key", "Merges 1 key"]
+  tab.click("They're different: Janli and Jan Li")
+  expect offers(tab) == [] and look_alike_cards(tab) == ["Janli + tea looks like Jan Li + tea"]
 }

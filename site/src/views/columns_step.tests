@@ -215,3 +215,15 @@ test "a fix doesn't answer the question for her" {
   expect shown_column(tab, 1) == ["1.200 €", "9,50 €"]
   expect asked(tab) == ["What does the point in 1.200 € mark?", "Thousands", "Text"]
 }
+
+test "trimming changes a column's type with no notice, even across a reload" {
+  tab = with_sheet("Item,Qty,Note,Size\ntea, 5,,S\ncup,7,,M")
+  expect tab.value("Type of Note") == "text" and tab.is_visible("Every cell is empty.")
+  expect tab.value("Type of Qty") == "integer"
+  for kind in ["text", "integer"] {
+    tab.click("Trim the spaces round 1 cell")
+    expect tab.value("Type of Qty") == kind
+    expect not ["is now read as", "now reads another way"].any(it => tab.screen().contains(it))
+    tab.reload()
+  }
+}

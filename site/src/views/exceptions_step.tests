@@ -1,7 +1,7 @@
 import test_tabs { BrowserTab, css, role }
 import ./helpers {
-  at_exceptions, corrected_cells, edit_cell, make_table, questions, shown_column, with_sample,
-  with_sheet,
+  at_exceptions, corrected_cells, edit_cell, make_table, questions, shown_column, with_customers,
+  with_sample, with_sheet,
 }
 
 with test_tabs
@@ -214,4 +214,64 @@ test "the majority leaves a card that a placeholder would win, and she can keep 
   for kept in [ada, bob] { tab.click("Keep {kept}") }
   expect shown_column(tab, 2)
     == [ada, bob, "555-0103", "555-0104"].flat_map(phone => List.filled(3, Text(phone)))
+}
+
+test "a card shows four versions and six row numbers, and one majority gets no button" {
+  tab = with_customers(
+    "Customer,City{"\nAda,Ayr".repeat(8)}\nAda,Bath\nAda,Cork\nAda,Ely\nAda,Hull\nAda,York"
+  )
+  expect questions(tab) == ["Ada has 6 versions of city"]
+  expect tab.texts(css(".says b")) == ["Ayr", "Bath", "Cork", "Ely"]
+  expect tab.texts(css(".says small"))[0] == "rows 1, 2, 3, 4, 5, 6 and 2 more"
+  expect not tab.is_visible("Go with the majority")
+
+  tab.click("Show 2 more")
+  expect tab.texts(css(".says b"))[4..] == ["Hull", "York"]
+}
+
+test "25 cards are shown, and the rest are counted" {
+  rows = List.filled_by(27, at => "\nc{at},Ayr\nc{at},Ely")
+  tab = with_customers("Customer,City{rows.join("")}")
+  expect questions(tab).size == 25
+  expect tab.screen().contains("There are 2 more.") and tab.is_visible("27 left to settle")
+}
+
+test "she types a missing key that no other row suggests" {
+  tab = with_customers("Customer,City\nAda,Ayr\n,Ely")
+  expect questions(tab) == ["A row has city but no customer"]
+  expect tab.count(css(".version")) == 1 and tab.count(css(".version button")) == 0
+
+  tab.click("Type the key")
+  tab.type("customer", "Bob")
+  tab.click("Save")
+  expect corrected_cells(tab) == ["row 2, customer"] and corrections(tab) == ["(empty) → Bob"]
+  expect tab.is_visible("No row contradicts the split.")
+}
+
+// The heading of the outlined card, and then the numbers of the rows in question.
+fn outlined(tab: BrowserTab) -> List<Text> {
+  tab.texts(css(".card[aria-current=true] > :is(h2, h3)"))
+    + tab.texts(css(".in-question td.row-number"))
+}
+
+test "one card is outlined, of either sort and in any table, and the first is once it has gone" {
+  tab = with_sheet(
+    "Customer,City,Item,Price\nAda,Ayr,tea,5\nAda,Ayr,tea,5\nADA,Ayr,TEA,5\nADA,Ely,cup,8"
+  )
+  make_table(tab, "customer", ["city"])
+  make_table(tab, "item", ["price"])
+  tab.click("Check every row")
+  first = outlined(tab)
+  expect first == ["ADA has 2 versions of city", "4", "3"]
+
+  // All three cards begin at row 3.
+  tab.click(css("h3", text: "ADA looks like Ada"))
+  expect outlined(tab) == ["ADA looks like Ada", "3", "4", "1", "2"]
+  tab.click(css("h3", text: "TEA looks like tea"))
+  expect outlined(tab) == ["TEA looks like tea", "3", "1", "2"]
+
+  tab.click("They're different: TEA and tea")
+  expect outlined(tab) == first
+  tab.click("Undo")
+  expect outlined(tab)[0] == "TEA looks like tea"
 }

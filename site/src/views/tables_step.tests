@@ -1,5 +1,5 @@
 import test_tabs { BrowserTab, css }
-import ./helpers { go_to, pick_column, with_sample, with_sheet }
+import ./helpers { go_to, make_table, pick_column, with_sample, with_sheet }
 
 with test_tabs
 
@@ -99,4 +99,25 @@ test "she's asked before the name that she gave the main table is lost" {
   go_to(tab, :paste)
   tab.click("Pottery class bookings")
   expect tab.is_visible("Replace “Tea shop orders”?")
+}
+
+const two_orders = "Customer,City,Item,Price\nAda,Ayr,tea,5\nBob,Ely,cup,8"
+
+test "a key can't be made of columns that are in two tables" {
+  tab = with_sheet(two_orders)
+  make_table(tab, "customer", ["city"])
+  tab.click("Make your own")
+  for column in ["city", "item"] { pick_column(tab, "Key", column) }
+  tab.press("tab")
+  expect tab.is_visible("The columns of a key have to stay together in one table.")
+  expect tab.is_disabled("Make the table")
+}
+
+test "a table can't take part of another's key" {
+  tab = with_sheet(two_orders)
+  make_table(tab, "city", ["price"], second_key: "item")
+  make_table(tab, "customer", [])
+  pick_column(tab, "Columns of customers", "city")
+  expect tab.is_visible("That would separate the columns of a table's key.")
+  expect chips(tab) == ["price"]
 }
