@@ -6,12 +6,13 @@ import random
 import ../site/src/rules/corrections
 import ../site/src/rules/discovery
 import ../site/src/rules/dump { Dump }
-import ../site/src/rules/exceptions { Stages }
+import ../site/src/rules/exceptions
 import ../site/src/rules/kinds { Doubt, Kind }
 import ../site/src/rules/plan { Plan }
 import ../site/src/rules/reading
 import ../site/src/rules/sheet { Sheet }
 import ../site/src/rules/sql
+import ../site/src/rules/stages { Stages }
 import ../site/src/samples/samples { Sample }
 
 // It has reserved and repeated names, quotes, line breaks, keys that differ only in their case or

@@ -7,7 +7,7 @@ import ./rules/differences { Difference }
 import ./rules/discovery
 import ./rules/doubts
 import ./rules/dump { Dump }
-import ./rules/exceptions { Stages }
+import ./rules/exceptions
 import ./rules/look_alikes { LookAlikes }
 import ./rules/merging { Merges }
 import ./rules/plan { Group, Plan }
@@ -15,6 +15,7 @@ import ./rules/project { Decisions, Project, Source, Step }
 import ./rules/reading { Reading }
 import ./rules/schema { Schema }
 import ./rules/sheet { Sheet }
+import ./rules/stages { Stages }
 import ./rules/table_keys { Apart }
 import ./samples/samples { first_main_name }
 

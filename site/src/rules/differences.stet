@@ -2,9 +2,9 @@
 import json { Json }
 import unicode
 import ./corrections { Fix }
-import ./exceptions { Stages }
 import ./kinds { type_column }
 import ./sheet { Row, Sheet, pick }
+import ./stages { Stages }
 import ./table_keys { Apart, RowsApart, TableKey, gists }
 
 // `columns` are those of the table's key. The cells are kept as they were written, so that the

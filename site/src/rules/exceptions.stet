@@ -3,24 +3,9 @@
 import unicode
 import ./contradictions { contradicting_rows, is_missing }
 import ./corrections { Fix, with_fixes }
-import ./kinds { Kind, type_column }
 import ./plan { Group, Plan }
 import ./sheet { Row, Sheet, pick }
-
-// The sheet as it was pasted, with her fixes, and with its columns also respelled as `kinds`.
-pub data Stages { pasted: Sheet, written: Sheet, corrected: Sheet, kinds: List<Kind> }
-
-// Whether a row's key is no longer the one that was pasted. Trimming and respelling aren't changes.
-fn Stages.has_moved(self, row: Size, key: [Size]) -> Bool {
-  key.any(column => {
-    pasted = unicode.trim(@pasted.rows[row][column])
-    written = unicode.trim(@written.rows[row][column])
-    if pasted == written { return false }
-
-    respelled = type_column([pasted, written], @kinds[column]).cells
-    respelled[0] != respelled[1]
-  })
-}
+import ./stages { Stages }
 
 // What some rows say, in the columns that are in question. Those of them that were `moved` to this
 // key have no vote, since what they say was about the key that they had.
@@ -177,12 +162,12 @@ pub fn fill(rows: [Size], columns: [Size], values: [Text]) -> List<Fix> {
   fixes
 }
 
-// Makes the other rows say what this version does. The values are copied from `written`, the sheet
-// before its respelling, so that a column of dates or prices keeps to one style.
-pub fn Exception.keep(self, kept: Version, written: Sheet) -> List<Fix> {
+// Makes the other rows say what this version does, spelled as it is in `sheet`. A fix that's to be
+// saved is made for the written sheet, so that a column of dates or prices keeps to one style.
+pub fn Exception.keep(self, kept: Version, sheet: Sheet) -> List<Fix> {
   var fixes = List<Fix>()
   for at, column in @columns {
-    value = written.rows[kept.rows[0]][column]
+    value = sheet.rows[kept.rows[0]][column]
     for version in @versions {
       if version.values[at] == kept.values[at] { continue }
       for row in version.rows { fixes.push(Fix { row, column, value }) }
@@ -222,6 +207,8 @@ pub fn follow_majority(stages: Stages, plan: Plan) -> List<Fix> {
   for group in reverse plan.groups {
     clear = find_for(settled, plan, group.key).filter(it => it.has_majority())
     new_fixes = clear.flat_map(it => it.keep(it.versions[0], settled.written))
+
+    // The next table is judged on the corrected sheet, so that gets them too, in its own spelling.
     respelled = clear.flat_map(it => it.keep(it.versions[0], settled.corrected))
     settled.written = with_fixes(settled.written, new_fixes, false)
     settled.corrected = with_fixes(settled.corrected, respelled, false)

@@ -2,10 +2,10 @@
 import ../samples/samples { Sample }
 import ./corrections { Fix, with_fixes, with_kinds }
 import ./doubts
-import ./exceptions { Stages }
 import ./plan { Plan }
 import ./reading
 import ./sheet { Sheet }
+import ./stages { Stages }
 
 pub fn sheet_of(text: Str) -> Sheet {
   (reading.read(text) catch problem { panic("{problem.message()}") }).sheet

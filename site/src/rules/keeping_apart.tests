@@ -1,11 +1,11 @@
 // "Merge all" among tables whose keys share columns.
 import ./corrections { Fix, with_fixes }
 import ./differences { Difference, apart_elsewhere, apart_in }
-import ./exceptions { Stages }
 import ./helpers { sheet_of, staged }
 import ./merging { Merges, merge, sure_merges }
 import ./plan { Group }
 import ./sheet { Row, Sheet, pick }
+import ./stages { Stages }
 import ./table_keys { RowsApart, keys_of }
 
 // The first three match, and the last matches none.

@@ -1,9 +1,9 @@
 // Turns a merge of keys into fixes, and chooses the merges that "Merge all" makes.
 import unicode
 import ./corrections { Fix }
-import ./exceptions { Stages }
 import ./kinds { Kind }
 import ./sheet { Row, cells_in, pick }
+import ./stages { Stages }
 import ./table_keys { Apart, RowsApart, TableKey, gists }
 
 // Each key that's to go, with the key that's kept in its place.

@@ -1,6 +1,8 @@
 // A column is held back as text if a change to some cells would have others read another way.
 import test_tabs { BrowserTab, role }
-import ./helpers { at_exceptions, edit_cell, go_to, shown_cells, shown_column, with_customers, with_sheet }
+import ./helpers {
+  at_exceptions, edit_cell, go_to, shown_cells, shown_column, with_customers, with_sheet,
+}
 
 with test_tabs
 

@@ -2,7 +2,10 @@
 import csv
 import test_tabs { BrowserTab, css, open_tab, role }
 import ../rules/project { Step }
-import ./helpers { accept_all, at_exceptions, corrected_cells, edit_cell, go_to, look_alike_cards, make_table, questions, shown_column, with_sample, with_sheet }
+import ./helpers {
+  accept_all, at_exceptions, corrected_cells, edit_cell, go_to, look_alike_cards, make_table,
+  questions, shown_column, with_sample, with_sheet,
+}
 
 with test_tabs
 

@@ -1,7 +1,10 @@
 import test_tabs { BrowserTab, css }
 import ../rules/helpers as sheets { misspelled_customers, near_misses, tea_shop_with_capitals }
 import ../samples/samples { Sample }
-import ./helpers { at_exceptions, corrected_cells, edit_cell, go_to, look_alike_cards, make_table, offers, questions, shown_column, with_customers, with_sample, with_sheet }
+import ./helpers {
+  at_exceptions, corrected_cells, edit_cell, go_to, look_alike_cards, make_table, offers, questions,
+  shown_column, with_customers, with_sample, with_sheet,
+}
 
 with test_tabs
 
