@@ -4,7 +4,6 @@
 import csv
 import random { Rng }
 import ../site/src/rules/corrections { Fix }
-import ../site/src/rules/doubts
 import ../site/src/rules/dump { Dump }
 import ../site/src/rules/kinds { Kind }
 import ../site/src/rules/plan { Plan }
@@ -12,6 +11,7 @@ import ../site/src/rules/reading
 import ../site/src/rules/schema { Schema }
 import ../site/src/rules/sheet { Row }
 import ../site/src/rules/sql { Dialect }
+import ./staging { corrected }
 
 const awkward_names: List<Text> = [
   "id",
@@ -193,8 +193,7 @@ fn places_in(written: Str, point: Ascii) -> Int {
 // Takes a case through the steps that the page does, and returns the schema and the script.
 pub fn Case.written(self, dialect: Dialect) -> (Schema, Text) {
   pasted = (reading.read(@text) catch problem { panic("{problem.message()}") }).sheet
-  fixed = corrections.with_fixes(pasted, @fixes, false)
-  typed = corrections.with_kinds(fixed, @kinds.map(kind => some(kind)), doubts.in_sheet(pasted))
+  typed = corrected(pasted, fixes: @fixes, trims: false, chosen: @kinds.map(kind => some(kind)))
   finished = Dump.of(typed, @plan, @main_name, pasted.headers) catch _ {
     panic("no row contradicts the plan")
   }

@@ -3,17 +3,17 @@
 import csv
 import exec
 import random
-import ../site/src/rules/corrections
+import ../site/src/rules/corrections { Fix }
 import ../site/src/rules/discovery
 import ../site/src/rules/dump { Dump }
 import ../site/src/rules/exceptions
-import ../site/src/rules/kinds { Doubt, Kind }
+import ../site/src/rules/kinds { Kind, type_column }
 import ../site/src/rules/plan { Plan }
 import ../site/src/rules/reading
 import ../site/src/rules/sheet { Sheet }
 import ../site/src/rules/sql
-import ../site/src/rules/stages { Stages }
 import ../site/src/samples/samples { Sample }
+import ./staging { corrected, staged }
 
 // It has reserved and repeated names, quotes, line breaks, keys that differ only in their case or
 // their zeros, repeated rows, a row with no key, and the largest numbers that are allowed.
@@ -52,25 +52,20 @@ fn accept_suggestions(sheet: Sheet, kinds: [Kind]) -> Plan {
   plan
 }
 
-fn stages(pasted: Sheet, fixed: Sheet) -> Stages {
-  Stages { pasted, written: fixed, corrected: fixed, kinds: pasted.headers.map(_ => Kind.text) }
-}
-
-// Follows the majority, and empties what has no key.
-fn settle(take sheet: Sheet, plan: Plan) -> Sheet {
-  majority = exceptions.follow_majority(stages(sheet, sheet), plan)
-  var settled = corrections.with_fixes(sheet, majority, false)
-  while exceptions.find_all(stages(sheet, settled), plan).first() is some(it) {
-    blanks = it.columns.map(_ => Text(""))
-    fixes = exceptions.fill(
-      it.rows(),
-      it.columns,
-      if it.is_keyless() { blanks } else { it.versions[0].values },
+// Follows the majority, empties what has no key, and keeps the first version of the rest.
+fn settle(pasted: Sheet, chosen: [Kind?], plan: Plan) -> List<Fix> {
+  var fixes = exceptions.follow_majority(staged(pasted, chosen: chosen), plan)
+  loop {
+    stages = staged(pasted, fixes: fixes, chosen: chosen)
+    it = copy exceptions.find_all(stages, plan).first() else return fixes
+    fixes.append(
+      if it.is_keyless() {
+        exceptions.fill(it.rows(), it.columns, it.columns.map(_ => Text("")))
+      } else {
+        it.keep(it.versions[0], stages.written)
+      }
     )
-    settled = corrections.with_fixes(settled, fixes, false)
   }
-
-  settled
 }
 
 // SQLite prints true as 1, and a decimal without its last zeros.
@@ -86,22 +81,21 @@ fn is_same(printed: Str, cell: Str, kind: Kind) -> Bool {
 fn check(text: Str, table_count: Int, own_plan: Plan? = none) {
   pasted = reading.read(text).sheet
 
-  // With no doubts, each column is read as its likeliest kind, as if she had chosen that.
-  no_doubts = List.filled(pasted.width(), List<Doubt>())
-  typed = corrections.with_kinds(pasted, List.filled(pasted.width(), none), no_doubts)
+  // She chooses each column's likeliest kind, so that none is left as text for a doubt's sake.
+  chosen = pasted.all_columns().map(at => some(type_column(pasted.column(at), none).kind))
+  typed = corrected(pasted, chosen: chosen)
   plan = own_plan else accept_suggestions(typed.sheet, typed.kinds)
-  corrected = settle(typed.sheet, plan)
-  retyped = corrections.with_kinds(corrected, typed.kinds.map(kind => some(kind)), no_doubts)
-  if retyped.kinds != typed.kinds { panic("settling it changed a column's kind") }
-  finished = Dump.of(retyped, plan, "main", corrected.headers)
+  settled = corrected(pasted, fixes: settle(pasted, chosen, plan), chosen: chosen)
+  if settled.kinds != typed.kinds { panic("settling it changed a column's kind") }
+  finished = Dump.of(settled, plan, "main", pasted.headers)
   design = finished.schema
   if design.tables.size != table_count { panic("it made {design.tables.size} tables") }
 
   input = sql.script(finished, :sqlite) + sql.join_query(design)
   start = exec.Start { input_permit: exec.any_input() }
   joined = csv.rows(exec.output("sqlite3 -bail -csv", start, timeout: 60s, input: input.bytes), ',')
-  if joined.size != corrected.rows.size { panic("the join has {joined.size} rows") }
-  for at, row in corrected.rows {
+  if joined.size != pasted.rows.size { panic("the join has {joined.size} rows") }
+  for at, row in settled.sheet.rows {
     for column, cell in row {
       printed = joined[at][column]
       if not is_same(printed, cell, typed.kinds[column]) { panic("{cell} came back as {printed}") }

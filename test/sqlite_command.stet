@@ -1,12 +1,12 @@
 // Runs the very command that the page shows for SQLite, on a database that already has tables.
 import exec
 import io
-import ../site/src/rules/corrections
 import ../site/src/rules/dump { Dump }
 import ../site/src/rules/plan { Plan }
 import ../site/src/rules/reading
 import ../site/src/rules/sql { Dialect }
 import ./drawn
+import ./staging { corrected }
 
 const case_count = 40
 
@@ -27,12 +27,7 @@ fn is_changed_by(script: Str, setup: Str) -> Bool {
 fn check_own_customers() {
   sheet = reading.read("Customer,Zip,Item\nAda,02134,tea").sheet
   plan = Plan(3).with_group("customers", [0], [1]) else panic("the group was refused")
-  finished = Dump.of(
-    corrections.with_kinds(sheet, [none, none, none], [[], [], []]),
-    plan,
-    "orders",
-    sheet.headers,
-  )
+  finished = Dump.of(corrected(sheet), plan, "orders", sheet.headers)
   hers = "CREATE TABLE customers (customer, zip); INSERT INTO customers VALUES ('Bob', '10001');"
   if is_changed_by(sql.script(finished, :sqlite), hers) { panic("half of the script was loaded") }
 }

@@ -1,4 +1,4 @@
-import ./doubts
+import /test/staging { corrected }
 import ./helpers { Value, sheet_of }
 
 const pasted = "Name,Zip,Price\n Ada ,94107,$5\nBob,10001,7.5"
@@ -79,9 +79,13 @@ fn is_unsettled(cells: List<Text>, kind: Kind) -> Bool {
 }
 
 // A column as the page reads it, after some fixes.
-fn corrected(cells: List<Text>, fixes: List<Fix> = [], chosen: Kind? = none) -> (Kind, List<Text>) {
+fn read_column(
+  cells: List<Text>,
+  fixes: List<Fix> = [],
+  chosen: Kind? = none,
+) -> (Kind, List<Text>) {
   sheet = Sheet.of(["cell"], cells.map(cell => [copy cell])) else panic("each row has one cell")
-  typed = with_kinds(with_fixes(sheet, fixes, true), [chosen], doubts.in_sheet(sheet))
+  typed = corrected(sheet, fixes: fixes, chosen: [chosen])
   (typed.kinds[0], typed.sheet.column(0))
 }
 
@@ -94,8 +98,8 @@ test "a column stays as it's written if its cells can't settle it, and otherwise
       likeliest = type_column(cells, none)
       as_likeliest = (likeliest.kind, copy likeliest.cells)
       expected = if is_unsettled(cells, likeliest.kind) { (Kind.text, cells) } else { as_likeliest }
-      expect corrected(cells) == expected
-      expect corrected(cells, chosen: likeliest.kind) == as_likeliest
+      expect read_column(cells) == expected
+      expect read_column(cells, chosen: likeliest.kind) == as_likeliest
     }
   }
 }
@@ -104,9 +108,9 @@ test "spaces, and an odd cell that she empties, don't hide that a column is unse
   first = each(lookalikes)
   for second in lookalikes {
     for odd in ["n/a", "$ tbc", "0-0", "1.2.30"] {
-      expect corrected([" {first}", "{second} ", odd], fixes: [
+      expect read_column([" {first}", "{second} ", odd], fixes: [
         Fix { row: 2, column: 0, value: "" },
-      ]) == corrected([first, second, ""])
+      ]) == read_column([first, second, ""])
     }
   }
 }
@@ -123,7 +127,7 @@ test "no cell that she types makes a column unsettled, or settles it" {
           continue
         }
 
-        kind = corrected([first, second, ""], fixes: [Fix { row, column: 0, value }]).0
+        kind = read_column([first, second, ""], fixes: [Fix { row, column: 0, value }]).0
         expect kind == if is_unsettled([first, second], before) { :text } else { after }
       }
     }

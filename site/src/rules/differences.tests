@@ -1,4 +1,5 @@
-import ./helpers { sheet_of, staged }
+import /test/staging { staged }
+import ./helpers { sheet_of }
 
 test "an answer is respelled just as its column is" {
   for cells in [

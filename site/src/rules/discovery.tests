@@ -1,14 +1,14 @@
 import random
+import /test/staging { corrected }
 import ../samples/samples { Sample }
 import ./helpers { Value, generated_sheet, sheet_of, tea_shop_with_capitals }
-import ./kinds { type_column }
 
 fn suggest_for(sheet: Sheet, left_out: Size? = none) -> List<Suggestion> {
   suggest(
     sheet,
     sheet.all_columns().filter(column => column != left_out),
     sheet.headers,
-    List.filled_by(sheet.width(), at => type_column(sheet.column(at), none).kind),
+    corrected(sheet).kinds,
   )
 }
 

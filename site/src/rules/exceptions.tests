@@ -1,5 +1,5 @@
-import ./corrections { with_kinds }
-import ./helpers { Column, Value, Wish, generated_plan, generated_sheet, plan_of, sheet_of, staged }
+import /test/staging { staged }
+import ./helpers { Column, Value, Wish, generated_plan, generated_sheet, plan_of, sheet_of }
 import ./split { split }
 
 const orders = """

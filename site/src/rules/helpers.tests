@@ -1,21 +1,11 @@
 // What the tests of several rules share.
 import ../samples/samples { Sample }
-import ./corrections { Fix, with_fixes, with_kinds }
-import ./doubts
 import ./plan { Plan }
 import ./reading
 import ./sheet { Sheet }
-import ./stages { Stages }
 
 pub fn sheet_of(text: Str) -> Sheet {
   (reading.read(text) catch problem { panic("{problem.message()}") }).sheet
-}
-
-// A sheet after some fixes, as the page has it.
-pub fn staged(pasted: Sheet, fixes: List<Fix> = [], trims: Bool = true) -> Stages {
-  written = with_fixes(pasted, fixes, trims)
-  typed = with_kinds(written, List.filled(pasted.width(), none), doubts.in_sheet(pasted))
-  Stages { pasted, written, corrected: typed.sheet, kinds: typed.kinds }
 }
 
 // The sample, with the email and the name of rows 9, 10 and 15 in capitals.

@@ -1,7 +1,8 @@
 // "Merge all" among tables whose keys share columns.
+import /test/staging { staged }
 import ./corrections { Fix, with_fixes }
 import ./differences { Difference, apart_elsewhere, apart_in }
-import ./helpers { sheet_of, staged }
+import ./helpers { sheet_of }
 import ./merging { Merges, merge, sure_merges }
 import ./plan { Group }
 import ./sheet { Row, Sheet, pick }

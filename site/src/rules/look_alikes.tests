@@ -1,13 +1,12 @@
 import random
+import /test/staging { corrected }
 import ./helpers { misspelled_customers, near_misses, sheet_of }
-import ./kinds { type_column }
 import ./look_alikes_model { DrawnRow, Shape, World }
 
 // For a table that has the first column as its key, and holds the second.
 fn found_in(text: Str) -> LookAlikes {
-  sheet = sheet_of(text)
-  kinds = sheet.all_columns().map(column => type_column(sheet.column(column), none).kind)
-  find(sheet, kinds, Group { name: "t", key: [0], members: [1] }, [])
+  typed = corrected(sheet_of(text))
+  find(typed.sheet, typed.kinds, Group { name: "t", key: [0], members: [1] }, [])
 }
 
 fn cards(found: LookAlikes) -> List<Text> {

@@ -1,5 +1,6 @@
+import /test/staging { staged }
 import ./corrections { with_fixes }
-import ./helpers { misspelled_customers, near_misses, sheet_of, staged }
+import ./helpers { misspelled_customers, near_misses, sheet_of }
 import ./look_alikes_model { DrawnRow, Shape, World }
 import ./plan { Group }
 import ./table_keys { keys_of }

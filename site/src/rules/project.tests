@@ -1,4 +1,5 @@
 import json
+import /test/staging
 import ./corrections { TypedSheet }
 import ./doubts
 import ./helpers { Column, sheet_of }
@@ -11,8 +12,7 @@ const samples: List<Text> = [
 ]
 
 fn corrected(decisions: Decisions, pasted: Sheet) -> TypedSheet {
-  written = corrections.with_fixes(pasted, decisions.fixes, decisions.trims)
-  corrections.with_kinds(written, decisions.kinds, doubts.in_sheet(pasted))
+  staging.corrected(pasted, fixes: decisions.fixes, trims: decisions.trims, chosen: decisions.kinds)
 }
 
 // What the first cell says in the corrected sheet, or none if it's left as text.
@@ -55,8 +55,7 @@ test "a fix that leaves no cell in doubt lets its column take the type that now 
     pasted = sheet_of("cell\tnote\n{cells}\tx")
     fixed = Decisions.first(pasted, "main")
       .with_fixes(pasted, doubts.in_sheet(pasted), [Fix { row: 1, column: 0, value }])
-    written = corrections.with_fixes(pasted, fixed.fixes, true)
-    expect corrections.with_kinds(written, fixed.kinds, doubts.in_sheet(pasted)).kinds[0] == kind
+    expect corrected(fixed, pasted).kinds[0] == kind
   }
 }
 

@@ -1,4 +1,4 @@
-import ./corrections { with_kinds }
+import /test/staging { corrected }
 import ./helpers { plan_of, sheet_of }
 
 const orders = """
@@ -9,7 +9,7 @@ const orders = """
   """
 
 fn written(text: Str, dialect: Dialect) -> (Text, Text) {
-  typed = with_kinds(sheet_of(text), List.filled(6, none), List.filled(6, []))
+  typed = corrected(sheet_of(text))
   plan = plan_of(6, [([0], [1, 2])])
   finished = Dump.of(typed, plan, "Order", typed.sheet.headers) catch _ {
     panic("no row contradicts it")
@@ -77,11 +77,7 @@ test "the join query keeps unlinked rows, and the sheet's order" {
 
 test "a key is too long if its columns are together" {
   for (size, too_long) in [(1300, 0), (1301, 1)] {
-    typed = with_kinds(
-      sheet_of("a,b,c\n{"x".repeat(1300)},{"y".repeat(size)},z"),
-      [none, none, none],
-      [[], [], []],
-    )
+    typed = corrected(sheet_of("a,b,c\n{"x".repeat(1300)},{"y".repeat(size)},z"))
     finished = Dump.of(typed, plan_of(3, [([0, 1], [2])]), "main", typed.sheet.headers)
     expect with_long_keys(finished).size == too_long
   }
