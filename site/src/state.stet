@@ -8,6 +8,7 @@ import ./rules/discovery
 import ./rules/doubts
 import ./rules/dump { Dump }
 import ./rules/exceptions
+import ./rules/holding_back { CellChange }
 import ./rules/look_alikes { LookAlikes }
 import ./rules/merging { Merges }
 import ./rules/plan { Group, Plan }
@@ -170,51 +171,32 @@ pub fn leave_out(column: Size) {
   }
 }
 
-pub fn fix(take new_fixes: List<Fix>) { set_fixes(@fixes + new_fixes) }
+pub fn fix(take new_fixes: List<Fix>) { change_cells(:fix(new_fixes)) }
 
 // Gives a cell back what was pasted.
-pub fn restore(row: Size, column: Size) {
-  set_fixes(@fixes.filter(it => it.row != row or it.column != column))
-}
+pub fn restore(row: Size, column: Size) { change_cells(:put_back(row, column)) }
 
 // `key` has the columns of the table whose keys these are.
 pub fn merge(key: [Size], merges: Merges) {
-  new_fixes = merging.merge(@stages, key, merges)
-  correct(@decisions.with_merge(@pasted.sheet, @column_doubts, @kinds, new_fixes))
+  change_cells(:merge(merging.merge(@stages, key, merges)))
 }
 
-fn set_fixes(take next: List<Fix>) {
-  correct(@decisions.with_fixes(@pasted.sheet, @column_doubts, next))
-}
+pub fn set_trims(is_on: Bool) { change_cells(:set_trims(is_on)) }
 
-pub fn set_trims(is_on: Bool) {
-  chosen_before = copy @chosen_kinds
-  decide(@decisions.with_trims(@pasted.sheet, @column_doubts, is_on))
-  for column, chosen in @chosen_kinds {
-    if chosen != chosen_before[column] { ask_for_type(column) }
-  }
-}
-
-// One odd value can turn a whole column to text, which she needs to know.
-fn correct(take next: Decisions) {
-  (kinds_before, chosen_before) = (copy @kinds, copy @chosen_kinds)
-  decide(next)
+// One odd value can turn a whole column to text, which she needs to know. It's no news that a column
+// is held back if it has never been anything but text, or that trimming has changed a kind.
+fn change_cells(change: CellChange) {
+  kinds_before = copy @kinds
+  outcome = holding_back.apply(change, @decisions, @pasted.sheet, @column_doubts)
+  decide(outcome.decisions)
   for column, kind in @kinds {
-    // It's no news that a merge has kept a column as text, if it has never been anything else.
-    was_typed = @decisions.earlier_kinds.get(column) is not some(:text)
-    if was_typed and @chosen_kinds[column] != chosen_before[column] {
-      ask_for_type(column)
-    } else if kind != kinds_before[column] {
-      toasts.show("{@column_names[column]} is now read as {kind.noun}.", kind: :warning)
+    name = @column_names[column]
+    if outcome.held.get(column) is some(last_kind) and last_kind != :text {
+      toasts.show("{name} now reads another way, so it's text until you choose its type.", kind: :warning)
+    } else if kind != kinds_before[column] and change is not :set_trims(_) {
+      toasts.show("{name} is now read as {kind.noun}.", kind: :warning)
     }
   }
-}
-
-fn ask_for_type(column: Size) {
-  toasts.show(
-    "{@column_names[column]} now reads another way, so it's text until you choose its type.",
-    kind: :warning,
-  )
 }
 
 pub fn call_different(take difference: Difference) {

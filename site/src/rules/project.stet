@@ -1,10 +1,9 @@
 // What's kept between visits: the text that was pasted, and what has been decided about it.
 // Everything else that the page shows is worked out from these.
 import json { Json }
-import unicode
 import ./corrections { Fix }
 import ./differences { Difference }
-import ./kinds { Doubt, Kind, turns_round, type_column }
+import ./kinds { Kind }
 import ./names
 import ./plan { Plan }
 import ./sheet { Sheet }
@@ -21,7 +20,8 @@ pub Step is Json
 
 pub data Source is Json { title: Text, text: Text, has_headers: Bool }
 
-// `step` is here so that Undo returns to where a decision was made. For each column whose cells
+// `step` is here so that Undo returns to where a decision was made. `kinds` has what each column is
+// set to, by her choice or by `hold_back`, or none if it's inferred. For each column whose cells
 // have changed, `earlier_kinds` has the last kind other than text that it had before that. It's
 // text if the column has never been anything else.
 pub data Decisions is Json {
@@ -73,76 +73,9 @@ pub fn Decisions.suit(self, sheet: Sheet) -> Bool {
     and @fixes.all(fix => fix.row < sheet.rows.size and fix.column < sheet.width())
 }
 
-pub fn Decisions.with_fixes(
-  self,
-  pasted: Sheet,
-  doubts: [List<Doubt>],
-  take fixes: List<Fix>,
-) -> Decisions {
-  @with_cells(pasted, doubts, fixes, @trims)
-}
-
-pub fn Decisions.with_trims(self, pasted: Sheet, doubts: [List<Doubt>], trims: Bool) -> Decisions {
-  @with_cells(pasted, doubts, @fixes, trims)
-}
-
-// One cell may be all that shows whether 1,200 is 1.2, or 3/4/2026 is in April. If a change to it
-// shows the opposite, either could be the slip, so the column is text until she chooses. That's so
-// however long the column has been text in between.
-fn Decisions.with_cells(
-  self,
-  pasted: Sheet,
-  doubts: [List<Doubt>],
-  take fixes: List<Fix>,
-  trims: Bool,
-) -> Decisions {
-  before = corrections.with_fixes(pasted, @fixes, @trims)
-  after = corrections.with_fixes(pasted, fixes, trims)
-  var next = Decisions { ..self, fixes, trims }
-  for column, chosen in @kinds {
-    (old_cells, cells) = (before.column(column), after.column(column))
-    if cells == old_cells { continue }
-
-    var was = type_column(old_cells, chosen, doubts: doubts[column]).kind
-    if was == :text { was = @earlier_kind(pasted, column, doubts[column]) }
-    next.earlier_kinds[column] = was
-
-    now = type_column(cells, chosen, doubts: doubts[column]).kind
-    if turns_round(cells, was, now) { next.kinds[column] = Kind.text }
-  }
-
-  next
-}
-
-// Work that an older version saved has no earlier kinds, but it began with the pasted cells.
-fn Decisions.earlier_kind(self, pasted: Sheet, column: Size, doubts: [Doubt]) -> Kind {
-  if @earlier_kinds.get(column) is some(kind) { return kind }
-
-  cells: List<Text> = pasted.column(column).map(cell => Text(unicode.trim(cell)))
-  type_column(cells, @kinds[column], doubts: doubts).kind
-}
-
-// A merge may take away the one cell that kept its column text. If another kind would make one
-// value of two cells, such as 1 and 1.0, the column stays text, since she didn't ask to merge
-// those.
-pub fn Decisions.with_merge(
-  self,
-  pasted: Sheet,
-  doubts: [List<Doubt>],
-  kinds_before: [Kind],
-  merge: [Fix],
-) -> Decisions {
-  var next = @with_fixes(pasted, doubts, @fixes + merge)
-  written = corrections.with_fixes(pasted, next.fixes, @trims)
-  for column in Set.of(merge.map(fix => fix.column)) {
-    if kinds_before[column] != :text { continue }
-    cells = written.column(column)
-    typed = type_column(cells, next.kinds[column], doubts: doubts[column])
-    if Set.of(typed.cells).size < Set.of(cells).size { next.kinds[column] = Kind.text }
-  }
-
-  next
-}
+// Keeps a column as text until she chooses its type. From then on that's just what a choice of text
+// does, so the two are saved alike, and only the change that made the hold reports it.
+pub fn Decisions.hold_back(edit self, column: Size) { @kinds[column] = Kind.text }
 
 // A new table gives way if its name is taken, so that the others keep theirs.
 pub fn Decisions.with_plan(self, next: Plan) -> Decisions {
