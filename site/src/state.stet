@@ -10,6 +10,7 @@ import ./rules/dump { Dump }
 import ./rules/exceptions
 import ./rules/holding_back { CellChange }
 import ./rules/look_alikes { LookAlikes }
+import ./rules/merge_all
 import ./rules/merging { Merges }
 import ./rules/plan { Group, Plan }
 import ./rules/project { Decisions, Project, Source, Step }
@@ -110,7 +111,7 @@ fn apart_in(group: Group) -> List<Apart> {
 pub fn sure_merges(found: LookAlikes) -> Merges {
   key = found.group.key
   elsewhere = differences.apart_elsewhere(@called_different, key, @stages, @fixes, @trims)
-  merging.sure_merges(found.keys, key, @kinds, apart_in(found.group), elsewhere)
+  merge_all.sure_merges(found.keys, key, @kinds, apart_in(found.group), elsewhere)
 }
 
 // It's none while any row contradicts the plan. All the SQL comes from this.
@@ -183,8 +184,8 @@ pub fn merge(key: [Size], merges: Merges) {
 
 pub fn set_trims(is_on: Bool) { change_cells(:set_trims(is_on)) }
 
-// One odd value can turn a whole column to text, which she needs to know. It's no news that a column
-// is held back if it has never been anything but text, or that trimming has changed a kind.
+// One odd value can turn a whole column to text, which she needs to know. It's no news that a
+// column is held back if it has never been anything but text, or that trimming has changed a kind.
 fn change_cells(change: CellChange) {
   kinds_before = copy @kinds
   outcome = holding_back.apply(change, @decisions, @pasted.sheet, @column_doubts)
@@ -192,7 +193,10 @@ fn change_cells(change: CellChange) {
   for column, kind in @kinds {
     name = @column_names[column]
     if outcome.held.get(column) is some(last_kind) and last_kind != :text {
-      toasts.show("{name} now reads another way, so it's text until you choose its type.", kind: :warning)
+      toasts.show(
+        "{name} now reads another way, so it's text until you choose its type.",
+        kind: :warning,
+      )
     } else if kind != kinds_before[column] and change is not :set_trims(_) {
       toasts.show("{name} is now read as {kind.noun}.", kind: :warning)
     }

@@ -3,7 +3,8 @@ import /test/staging { staged }
 import ./corrections { Fix, with_fixes }
 import ./differences { Difference, apart_elsewhere, apart_in }
 import ./helpers { sheet_of }
-import ./merging { Merges, merge, sure_merges }
+import ./merge_all { sure_merges }
+import ./merging { Merges, merge }
 import ./plan { Group }
 import ./sheet { Row, Sheet, pick }
 import ./stages { Stages }

@@ -1,0 +1,28 @@
+part of merge_all
+
+// `skipped` has every merge that would help to unite the two keys, from either side.
+spec fn covers(skipped: Set<Row>, pair: RowsApart, columns: [Size], merges: Merges) -> Bool {
+  has_those_that_meet(skipped, pair.one, pair.other, pair.columns, columns, merges)
+    and has_those_that_meet(skipped, pair.other, pair.one, pair.columns, columns, merges)
+}
+
+// `skipped` has each key whose merge would give one of `rows` the `key` that one of `others` has,
+// or is to have.
+spec fn has_those_that_meet(
+  skipped: Set<Row>,
+  rows: [Row],
+  others: [Row],
+  key: [Size],
+  columns: [Size],
+  merges: Merges,
+) -> Bool {
+  every row in rows {
+    every other in others {
+      (from, to) = (cells_in(row, key), merged_key(row, key, columns, merges))
+      meets = to == cells_in(other, key) or to == merged_key(other, key, columns, merges)
+      if meets and to != from and from != cells_in(other, key) {
+        skipped.has(cells_in(row, columns))
+      }
+    }
+  }
+}
