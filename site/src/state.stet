@@ -18,7 +18,6 @@ import ./rules/reading { Reading }
 import ./rules/schema { Schema }
 import ./rules/sheet { Sheet }
 import ./rules/stages { Stages }
-import ./rules/table_keys { Apart }
 import ./samples/samples { first_main_name }
 
 const project_key = "project"
@@ -100,18 +99,18 @@ pub fn count_look_alikes(group: Group) -> Int {
 }
 
 fn look_alikes_in(group: Group) -> LookAlikes {
-  look_alikes.find(@corrected, @kinds, group, apart_in(group))
+  look_alikes.find(@corrected, @kinds, group, answers_in(group))
 }
 
-fn apart_in(group: Group) -> List<Apart> {
-  differences.apart_in(@called_different, group.key, @stages, @trims)
+fn answers_in(group: Group) -> List<Difference> {
+  differences.in_table(@called_different, group.key, @stages, @trims)
 }
 
 // The merges that "Merge all" makes in a table.
 pub fn sure_merges(found: LookAlikes) -> Merges {
   key = found.group.key
-  elsewhere = differences.apart_elsewhere(@called_different, key, @stages, @fixes, @trims)
-  merge_all.sure_merges(found.keys, key, @kinds, apart_in(found.group), elsewhere)
+  elsewhere = differences.rows_elsewhere(@called_different, key, @stages, @fixes, @trims)
+  merge_all.sure_merges(found.keys, key, @kinds, answers_in(found.group), elsewhere)
 }
 
 // It's none while any row contradicts the plan. All the SQL comes from this.

@@ -5,10 +5,10 @@ import ./corrections { Fix }
 import ./kinds { type_column }
 import ./sheet { Row, Sheet, pick }
 import ./stages { Stages }
-import ./table_keys { Apart, RowsApart, TableKey, gists }
+import ./table_keys { TableKey, gists }
 
-// `columns` are those of the table's key. The cells are kept as they were written, so that the
-// answer still stands if a column is later read as another kind.
+// One answer. `columns` are those of the table's key. The cells are saved as they were written, so
+// that it still stands if a column is later read as another kind, and are respelled for each use.
 pub data Difference is Json { columns: List<Size>, one: Row, other: Row }
 
 pub fn Difference.between(
@@ -30,33 +30,46 @@ pub fn Difference.suits(self, width: Size) -> Bool {
     and @columns.all(column => column < width)
 }
 
-// Her answers about the table that has this key, spelled as the corrected sheet now is.
-pub fn apart_in(
+// The answer, spelled as the corrected sheet now is.
+fn Difference.respelled(self, stages: Stages, trims: Bool) -> Difference {
+  Difference {
+    columns: @columns,
+    one: respelled(@one, @columns, stages, trims),
+    other: respelled(@other, @columns, stages, trims),
+  }
+}
+
+// Her answers about the table that has this key, respelled.
+pub fn in_table(
   differences: [Difference],
   key: [Size],
   stages: Stages,
   trims: Bool,
-) -> List<Apart> {
-  differences
-    .filter(it => it.columns == key)
-    .map(it => (respelled(it.one, key, stages, trims), respelled(it.other, key, stages, trims)))
+) -> List<Difference> {
+  differences.filter(it => it.columns == key).map(it => it.respelled(stages, trims))
 }
 
-// Her answers about the other tables whose keys share a column with this one, even those that she
-// has removed.
-pub fn apart_elsewhere(
+// The whole rows that have each of an answer's two keys. A table whose key has other columns can
+// only go by these.
+pub data RowsApart { columns: List<Size>, one: List<Row>, other: List<Row> }
+
+// The rows of her answers about the other tables whose keys share a column with this one, even
+// those that she has removed.
+pub fn rows_elsewhere(
   differences: [Difference],
   key: [Size],
   stages: Stages,
   fixes: [Fix],
   trims: Bool,
 ) -> List<RowsApart> {
-  elsewhere = differences.filter(it => it.columns != key and it.columns.any(at => key.has(at)))
+  elsewhere = differences
+    .filter(it => it.columns != key and it.columns.any(at => key.has(at)))
+    .map(it => it.respelled(stages, trims))
   holders = holders_in(Set.of(elsewhere.flat_map(it => copy it.columns)), stages, fixes, trims)
   elsewhere.map(it => RowsApart {
     columns: it.columns,
-    one: rows_of(respelled(it.one, it.columns, stages, trims), it.columns, stages, holders),
-    other: rows_of(respelled(it.other, it.columns, stages, trims), it.columns, stages, holders),
+    one: rows_of(it.one, it.columns, stages, holders),
+    other: rows_of(it.other, it.columns, stages, holders),
   })
 }
 

@@ -10,13 +10,15 @@ test "an answer is respelled just as its column is" {
     [one, other] = stages.pasted.column(0) else panic("there are two rows")
     difference = Difference { columns: [0], one: [one], other: [other] }
     now = stages.corrected.rows.map(row => pick(row, [0]))
-    expect apart_in([difference], [0], stages, true) == [(copy now[0], copy now[1])]
+    expect in_table([difference], [0], stages, true)
+      == [Difference { columns: [0], one: now[0], other: now[1] }]
   }
 }
 
 test "an answer is only about its own table, and keeps a cell that no longer fits its column" {
   stages = staged(sheet_of("Key,Note\n1.5,x"))
   differences = [Difference { columns: [0], one: ["1.50"], other: ["n/a"] }]
-  expect apart_in(differences, [1], stages, true) == []
-  expect apart_in(differences, [0], stages, true) == [(["1.5"], ["n/a"])]
+  expect in_table(differences, [1], stages, true) == []
+  expect in_table(differences, [0], stages, true)
+    == [Difference { columns: [0], one: ["1.5"], other: ["n/a"] }]
 }

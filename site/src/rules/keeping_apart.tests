@@ -1,14 +1,14 @@
 // "Merge all" among tables whose keys share columns.
 import /test/staging { staged }
 import ./corrections { Fix, with_fixes }
-import ./differences { Difference, apart_elsewhere, apart_in }
+import ./differences { Difference, RowsApart, in_table, rows_elsewhere }
 import ./helpers { sheet_of }
 import ./merge_all { sure_merges }
 import ./merging { Merges, merge }
 import ./plan { Group }
 import ./sheet { Row, Sheet, pick }
 import ./stages { Stages }
-import ./table_keys { RowsApart, keys_of }
+import ./table_keys { keys_of }
 
 // The first three match, and the last matches none.
 table Spelling | text: Str {
@@ -56,14 +56,14 @@ fn Work.call_different(edit self, answer: Answer) -> ignorable Bool {
 fn Work.merges(self, key: List<Size>, elsewhere: [RowsApart]) -> Merges {
   stages = @stages()
   keys = keys_of(stages.corrected, stages.kinds, Group { name: "t", key, members: [3] })
-  sure_merges(keys, key, stages.kinds, apart_in(@answers, key, stages, true), elsewhere)
+  sure_merges(keys, key, stages.kinds, in_table(@answers, key, stages, true), elsewhere)
 }
 
 // The merges that a table would make if it were the only one.
 fn Work.proposed(self, key: List<Size>) -> Merges { @merges(key, []) }
 
 fn Work.merge_all(self, key: List<Size>) -> Merges {
-  @merges(key, apart_elsewhere(@answers, key, @stages(), @fixes, true))
+  @merges(key, rows_elsewhere(@answers, key, @stages(), @fixes, true))
 }
 
 fn Work.press(edit self, key: List<Size>) {
@@ -145,6 +145,12 @@ test "a third spelling can go into one of the two, but the two don't both go int
   both_ways =
     answered("Jan Li,tea\nJanli,tea\nJAN LI,tea\nJAN LI,tea\nJan Li,cup\nJan Li,CUP", :first)
   expect both_ways.merge_all([0, 1]).keys() == [["Jan Li", "CUP"]]
+}
+
+test "an answer leaves a third spelling alone in its own table, and only there" {
+  rows = "Jan Li,tea\nJanli,tea\nJAN LI,tea"
+  expect answered(rows, :first).merge_all([0]).is_empty()
+  expect answered(rows, :first_two).merge_all([0]).keys() == [["JAN LI"]]
 }
 
 test "two keys that one Merge all has respelled aren't united by the next" {

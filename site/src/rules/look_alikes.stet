@@ -1,10 +1,11 @@
 // Finds the keys of a table that may be one thing, spelled two ways.
 import unicode
+import ./differences { Difference }
 import ./kinds { Kind }
 import ./matching { is_slip, slip_hashes }
 import ./plan { Group }
 import ./sheet { Row, Sheet }
-import ./table_keys { Apart, TableKey, keys_of }
+import ./table_keys { TableKey, keys_of }
 
 // A key, and the foremost look-alike that leads it, by their places among their table's keys.
 pub data Pair { leader: Size, follower: Size }
@@ -16,9 +17,11 @@ pub fn LookAlikes.id_of(self, pair: Pair) -> Text {
   "{@group.color}~{@keys[pair.follower].rows[0]}"
 }
 
-pub fn find(sheet: Sheet, kinds: [Kind], group: Group, apart: [Apart]) -> LookAlikes {
+// `answers` are hers about this table, spelled as the sheet is.
+pub fn find(sheet: Sheet, kinds: [Kind], group: Group, answers: [Difference]) -> LookAlikes {
   keys = keys_of(sheet, kinds, group)
-  var search = Search { keys, apart: Set.of(apart), leaders: places(keys) }
+  apart = Set.of(answers.map(it => (copy it.one, copy it.other)))
+  var search = Search { keys, apart, leaders: places(keys) }
   for _, matching in places(keys).group_by(at => copy keys[at].gists) {
     for follower in matching { search.offer(follower, matching, _ => true) }
   }
@@ -39,7 +42,7 @@ pub fn find(sheet: Sheet, kinds: [Kind], group: Group, apart: [Apart]) -> LookAl
 fn places(keys: [TableKey]) -> List<Size> { List.filled_by(keys.size, at => Size(at)) }
 
 // `leaders` has each key's foremost look-alike so far, or the key itself if it has none.
-type Search { keys: [TableKey], apart: Set<Apart>, leaders: List<Size> }
+type Search { keys: [TableKey], apart: Set<(Row, Row)>, leaders: List<Size> }
 
 // Gives a key the first of the candidates that will do, if that leads the one it has. They're
 // foremost first.

@@ -38,7 +38,7 @@ test "the cards are the model's, as one pair after another is called different" 
 ) {
   var world = World.of(rows, shape)
   for answer in answers {
-    found = find(world.sheet, [Kind.text; 3], world.group, world.apart)
+    found = find(world.sheet, [Kind.text; 3], world.group, world.answers())
     pairs =
       found.pairs.map(it => (copy found.keys[it.follower].cells, copy found.keys[it.leader].cells))
     expect Map.of_pairs(pairs) == world.cards() and Map.of_pairs(pairs).size == pairs.size

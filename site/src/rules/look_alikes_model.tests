@@ -1,5 +1,6 @@
 // The rules for look-alikes, written slowly from the README and with none of the real code's
 // helpers, and small sheets to try them on.
+import ./differences { Difference }
 import ./plan { Group }
 import ./sheet { Row, Sheet }
 
@@ -32,6 +33,11 @@ pub fn World.of(rows: [DrawnRow], shape: Shape) -> World {
       :both_have_city => Group { name: "t", key: [0, 1], members: [2] }
     },
   }
+}
+
+// Her answers, as the real code takes them.
+pub fn World.answers(self) -> List<Difference> {
+  @apart.map(((one, other)) => Difference { columns: @group.key, one, other })
 }
 
 fn bare(cell: Str) -> List<u8> {

@@ -1,20 +1,25 @@
 // Chooses the merges that "Merge all" makes.
 import unicode
+import ./differences { Difference, RowsApart }
 import ./kinds { Kind }
 import ./merging { Merges }
 import ./sheet { Row, cells_in, pick }
-import ./table_keys { Apart, RowsApart, TableKey, gists }
+import ./table_keys { TableKey, gists }
 
 part proofs/merge_all
 
 // Among keys that match, each one that agrees with the foremost goes into it. `keys` are foremost
-// first, and are from these columns. `apart` has her answers in this table, and `elsewhere` those
-// in others.
+// first, and are from these columns. Her answers hold merges back by two rules, and neither could
+// do the other's job:
+// - An answer `here`, in this table, shows that matching isn't to be trusted for those spellings.
+//   So every key that matches them is left, even one whose merge would unite nothing.
+// - An answer `elsewhere` is about other columns, so no key here can be matched with it. Only its
+//   rows show which merges would unite its keys, and just those are left.
 pub fn sure_merges(
   keys: [TableKey],
   columns: [Size],
   kinds: [Kind],
-  apart: [Apart],
+  here: [Difference],
   elsewhere: [RowsApart],
 ) -> Merges {
   claim every gone, kept in result {
@@ -22,24 +27,28 @@ pub fn sure_merges(
   }
 
   // Two keys that she has called different don't end as one, even by way of a third.
-  claim every (one, other) in apart {
+  claim every answer in here {
+    (one, other) = (answer.one, answer.other)
     one == other or (result.get(one) else one) != (result.get(other) else other)
   }
 
   claim every pair in elsewhere { stay_apart(pair, columns, result) }
 
-  skipped = matched_but_apart(apart, columns, kinds)
+  proposed = into_foremost(keys, columns, kinds, distrusted(here, columns, kinds))
+  keeping_apart(proposed, columns, elsewhere)
+}
+
+// Leaves alone the keys whose gists are `skipped`.
+fn into_foremost(keys: [TableKey], columns: [Size], kinds: [Kind], skipped: Set<Row>) -> Merges {
+  claim every gone, kept in result { is_sure(gone, kept, columns, kinds, skipped) }
+
   var foremost = Map<Row, Size>(), merges = Merges()
   for at, key in keys {
     invariant every gist, first in foremost {
       first < at and gists(keys[first].cells, columns, kinds) == gist
     }
 
-    invariant every gone, kept in merges {
-      gists(gone, columns, kinds) == gists(kept, columns, kinds)
-        and digits(gone) == digits(kept)
-        and not skipped.has(gists(gone, columns, kinds))
-    }
+    invariant every gone, kept in merges { is_sure(gone, kept, columns, kinds, skipped) }
 
     shared = gists(key.cells, columns, kinds)
     if skipped.has(shared) { continue }
@@ -56,21 +65,21 @@ pub fn sure_merges(
     }
   }
 
-  keeping_apart(merges, columns, elsewhere)
+  merges
 }
 
 // The gists of the keys that she has called different from one that they match.
-fn matched_but_apart(apart: [Apart], columns: [Size], kinds: [Kind]) -> Set<Row> {
-  claim every (one, other) in apart {
-    if gists(one, columns, kinds) == gists(other, columns, kinds) {
-      result.has(gists(one, columns, kinds))
+fn distrusted(answers: [Difference], columns: [Size], kinds: [Kind]) -> Set<Row> {
+  claim every answer in answers {
+    if gists(answer.one, columns, kinds) == gists(answer.other, columns, kinds) {
+      result.has(gists(answer.one, columns, kinds))
     }
   }
 
   var found = Set<Row>()
-  for (one, other) in apart {
-    shared = gists(one, columns, kinds)
-    if shared == gists(other, columns, kinds) { found.add(shared) }
+  for answer in answers {
+    shared = gists(answer.one, columns, kinds)
+    if shared == gists(answer.other, columns, kinds) { found.add(shared) }
   }
 
   found

@@ -7,9 +7,9 @@ import ./plan { Group }
 import ./stages { Stages }
 import ./table_keys { keys_of }
 
-fn fixes_for(stages: Stages, group: Group, apart: [Apart]) -> List<Fix> {
+fn fixes_for(stages: Stages, group: Group, answers: [Difference]) -> List<Fix> {
   keys = keys_of(stages.corrected, stages.kinds, group)
-  merge(stages, group.key, sure_merges(keys, group.key, stages.kinds, apart, []))
+  merge(stages, group.key, sure_merges(keys, group.key, stages.kinds, answers, []))
 }
 
 fn merge_all_in(text: Str) -> List<Text> {
@@ -37,7 +37,7 @@ test "merging any two keys, or all, leaves the model's sheet" (
   if keys.is_empty() { return }
 
   for (first, second) in picks {
-    expect with_fixes(world.sheet, fixes_for(stages, world.group, world.apart), true).rows
+    expect with_fixes(world.sheet, fixes_for(stages, world.group, world.answers()), true).rows
       == world.rekeyed(key => world.after_merge_all(key))
 
     (gone, kept) = (copy keys[Int(first) % keys.size], copy keys[Int(second) % keys.size])

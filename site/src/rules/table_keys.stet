@@ -1,4 +1,4 @@
-// The keys that a table would have, and the pairs of them that she has called different.
+// The keys that a table would have.
 import ./contradictions { is_missing }
 import ./kinds { Kind }
 import ./matching { gist }
@@ -10,12 +10,6 @@ import ./sheet { Row, Sheet, pick }
 pub data TableKey { cells: Row, gists: Row, rows: List<Size>, values: Set<Int> }
 
 pub fn TableKey.label(self) -> Text { @cells.join(" + ") }
-
-// Two keys that she has called different.
-pub type Apart = (Row, Row)
-
-// The rows of two such keys, which are from these columns.
-pub data RowsApart { columns: List<Size>, one: List<Row>, other: List<Row> }
 
 // A table's whole keys, each before those that it leads.
 pub fn keys_of(sheet: Sheet, kinds: [Kind], group: Group) -> List<TableKey> {

@@ -1,5 +1,12 @@
 part of merge_all
 
+// The two keys match and have the same digits, and their gist isn't one that's `skipped`.
+spec fn is_sure(gone: Row, kept: Row, columns: [Size], kinds: [Kind], skipped: Set<Row>) -> Bool {
+  gists(gone, columns, kinds) == gists(kept, columns, kinds)
+    and digits(gone) == digits(kept)
+    and not skipped.has(gists(gone, columns, kinds))
+}
+
 // `skipped` has every merge that would help to unite the two keys, from either side.
 spec fn covers(skipped: Set<Row>, pair: RowsApart, columns: [Size], merges: Merges) -> Bool {
   has_those_that_meet(skipped, pair.one, pair.other, pair.columns, columns, merges)
