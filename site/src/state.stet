@@ -1,4 +1,4 @@
-// The project that's open, all that follows from it, and the few ways to change it.
+// The project that's open, all that follows from it, and every way to change it.
 import storage
 import extra/undo
 import widgets/toasts
@@ -9,18 +9,21 @@ import ./rules/doubts
 import ./rules/dump { Dump }
 import ./rules/exceptions
 import ./rules/holding_back { CellChange }
+import ./rules/kinds { Kind }
 import ./rules/look_alikes { LookAlikes }
 import ./rules/merge_all
 import ./rules/merging { Merges }
+import ./rules/names
 import ./rules/plan { Group, Plan }
 import ./rules/project { Decisions, Project, Source, Step }
 import ./rules/reading { Reading }
-import ./rules/schema { Schema }
+import ./rules/schema { Schema, Table }
 import ./rules/sheet { Sheet }
 import ./rules/stages { Stages }
 import ./samples/samples { first_main_name }
 
 const project_key = "project"
+const blank_name_notice = "A name needs a letter or a digit."
 
 var history = undo.History<Decisions>.new(max_steps: 200)
 
@@ -45,7 +48,7 @@ pub live has_sheet = not @pasted.sheet.rows.is_empty()
 
 live first_decisions = Decisions.first(@pasted.sheet, first_main_name(@source.text))
 
-pub live decisions = if @saved.value.decisions.suit(@pasted.sheet) {
+live decisions = if @saved.value.decisions.suit(@pasted.sheet) {
   @saved.value.decisions
 } else {
   @first_decisions
@@ -58,7 +61,7 @@ pub live step = if @has_sheet { @decisions.step } else { Step.paste }
 pub live plan = @decisions.plan
 pub live kept_columns = @plan.columns()
 pub live fixes = @decisions.fixes
-live trims = @decisions.trims
+pub live trims = @decisions.trims
 pub live chosen_kinds = @decisions.kinds
 live main_name = @decisions.main_name
 live headers = @decisions.headers
@@ -145,10 +148,42 @@ fn erase() {
 pub fn go_to(next: Step) { save(Decisions { ..@decisions, step: next }) }
 
 // Makes a change that Undo can take back.
-pub fn decide(take next: Decisions) {
+fn decide(take next: Decisions) {
   if next == @decisions { return }
   @history.record(@decisions)
   save(next)
+}
+
+pub fn choose_kind(column: Size, kind: Kind) {
+  var next = @decisions
+  next.kinds[column] = kind
+  decide(next)
+}
+
+pub fn rename_column(column: Size, entered: Str) {
+  name = names.column_name(entered)
+  if names.snake_case(entered).is_empty() {
+    toasts.show(blank_name_notice, kind: :error)
+  } else if @column_names.find(name) is some(other) and other != column {
+    toasts.show("Another column is already called {name}.", kind: :error)
+  } else {
+    var next = @decisions
+    next.headers[column] = name
+    decide(next)
+  }
+}
+
+pub fn rename_table(table: Table, entered: Str) {
+  name = names.table_name(entered)
+  if names.snake_case(entered).is_empty() {
+    toasts.show(blank_name_notice, kind: :error)
+  } else if @design.tables.any(other => other.name == name and other.key != table.key) {
+    toasts.show("Another table is already called {name}.", kind: :error)
+  } else if table.is_main() {
+    decide(Decisions { ..@decisions, main_name: name })
+  } else {
+    replan(@plan.with_name(table.key, name))
+  }
 }
 
 // A plan's methods give none for a change that can't be made. Returns whether this one was.

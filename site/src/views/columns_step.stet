@@ -1,11 +1,9 @@
 // The second step, where each column's name and kind are checked, or it's left out.
 import icons { Icon }
-import widgets/toasts
 import ../rules/corrections
 import ../rules/doubts { Question }
 import ../rules/exceptions { fill }
 import ../rules/kinds { Kind }
-import ../rules/names
 import ../rules/remarks { Remark }
 import ../state
 import ./sheet_grid { SheetGrid }
@@ -51,7 +49,7 @@ view ReadingNotes() {
   }
   if @untrimmed > 0 {
     <label>
-      <input type="checkbox" checked={state.decisions.trims} on.change={state.set_trims(checked)}/>
+      <input type="checkbox" checked={state.trims} on.change={state.set_trims(checked)}/>
       "Trim the spaces round {@untrimmed.with_noun("cell", "cells")}"
     </label>
   }
@@ -75,9 +73,9 @@ view KeptColumn(column: Size) {
     aria-label="Name of {@header}"
     spellcheck="false"
     value={state.column_names[column]}
-    on.change={rename(column, value)}
+    on.change={state.rename_column(column, value)}
   />
-  <select aria-label="Type of {@header}" value={@kind} on.change={choose(column, value)}>
+  <select aria-label="Type of {@header}" value={@kind} on.change={state.choose_kind(column, value)}>
     for choice in @choices { <option value={choice.name}>{choice.label}</option> }
   </select>
   <RemarkLine column={column} remark={@remark} written={@written}/>
@@ -122,8 +120,12 @@ view RemarkLine(column: Size, remark: Remark, written: [Text]) {
       </span>
       :ambiguous_dates(example) => {
         <span>"Is " <code>{example}</code> " day first or month first?"</span>
-        <button class="small" on.click={choose(column, :date_day_first)}>"Day first"</button>
-        <button class="small" on.click={choose(column, :date_month_first)}>"Month first"</button>
+        <button class="small" on.click={state.choose_kind(column, :date_day_first)}>
+          "Day first"
+        </button>
+        <button class="small" on.click={state.choose_kind(column, :date_month_first)}>
+          "Month first"
+        </button>
       }
       :question(question) => {
         example = question.doubt.example
@@ -135,7 +137,7 @@ view RemarkLine(column: Size, remark: Remark, written: [Text]) {
           </span>
         }
         for answer in question.answers {
-          <button class="small" on.click={choose(column, answer)}>
+          <button class="small" on.click={state.choose_kind(column, answer)}>
             {wording(answer, question)}
           </button>
         }
@@ -166,24 +168,5 @@ fn wording(answer: Kind, question: Question) -> Str {
     :date_month_first if question.answers.has(:date_day_first) => "Month first"
     :date | :date_day_first | :date_month_first => "Dates"
     else => answer.label
-  }
-}
-
-fn choose(column: Size, kind: Kind) {
-  var next = state.decisions
-  next.kinds[column] = kind
-  state.decide(next)
-}
-
-fn rename(column: Size, typed: Str) {
-  name = names.column_name(typed)
-  if names.snake_case(typed).is_empty() {
-    toasts.show("A name needs a letter or a digit.", kind: :error)
-  } else if state.column_names.find(name) is some(other) and other != column {
-    toasts.show("Another column is already called {name}.", kind: :error)
-  } else {
-    var next = state.decisions
-    next.headers[column] = name
-    state.decide(next)
   }
 }

@@ -1,11 +1,8 @@
 // A card for each table: one that's suggested, one that's accepted, and the main one.
 import icons { Icon }
-import widgets/toasts
 import ../rules/discovery { Suggestion }
 import ../rules/exceptions
-import ../rules/names
 import ../rules/plan { Plan }
-import ../rules/project { Decisions }
 import ../rules/schema { Table }
 import ../state
 import ./cells { tint }
@@ -104,19 +101,6 @@ view NameField(table: Table) {
     aria-label="Name of {table.name}"
     spellcheck="false"
     value={table.name}
-    on.change={rename(table, value)}
+    on.change={state.rename_table(table, value)}
   />
-}
-
-fn rename(table: Table, typed: Str) {
-  name = names.table_name(typed)
-  if names.snake_case(typed).is_empty() {
-    toasts.show("A name needs a letter or a digit.", kind: :error)
-  } else if state.design.tables.any(other => other.name == name and other.key != table.key) {
-    toasts.show("Another table is already called {name}.", kind: :error)
-  } else if table.is_main() {
-    state.decide(Decisions { ..state.decisions, main_name: name })
-  } else {
-    state.replan(state.plan.with_name(table.key, name))
-  }
 }
