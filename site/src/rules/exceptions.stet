@@ -1,5 +1,5 @@
-// Gathers the rows that contradict a plan into questions that a person can answer, and turns the
-// answers into fixes.
+// Gathers the rows that contradict a plan into exceptions that a person can settle, and turns
+// her answers into fixes.
 import unicode
 import ./contradictions { contradicting_rows, is_missing }
 import ./corrections { Fix, with_fixes }

@@ -15,7 +15,7 @@ const orders = """
 
 fn customers() -> Plan { plan_of(4, [([0], [1, 2, 3])]) }
 
-test "columns that differ together are one question, with the commonest version first" {
+test "columns that differ together are one exception, with the commonest version first" {
   [ada, keyless, cy] = find_all(staged(sheet_of(orders)), customers()) else panic("there are three")
   expect ada.key == ["Ada"] and ada.columns == [2, 3]
   expect ada.versions == [
@@ -54,7 +54,7 @@ test "the majority settles an outer table before it judges an inner one" {
   expect follow_majority(staged(sheet), plan) == [Fix { row: 2, column: 1, value: "1" }]
 }
 
-test "answering every question always allows the split" (
+test "settling every exception always allows the split" (
   rows: List<[Value; 4]>,
   wishes: List<Wish>,
 ) {

@@ -13,10 +13,10 @@ const versions_shown = 4
 const row_numbers_shown = 6
 
 // What she's being asked to type.
-type Question = new_values | new_key(rows: List<Size>)
+type Entry = new_values | new_key(rows: List<Size>)
 
 pub view ExceptionCard(exception: Exception, is_current: Bool, on.select) {
-  var asking: Question? = none
+  var asking: Entry? = none
 
   table = state.design.table_of(state.plan.find(exception.group.key))
   host = state.design.table_of(state.plan.host(exception.group.key))
@@ -55,7 +55,7 @@ pub view ExceptionCard(exception: Exception, is_current: Bool, on.select) {
   </li>
 }
 
-view Disagreement(exception: Exception, on.ask: Question) {
+view Disagreement(exception: Exception, on.ask: Entry) {
   var shows_all = false
 
   versions = exception.versions
@@ -96,7 +96,7 @@ view Disagreement(exception: Exception, on.ask: Question) {
   <button class="link" on.click={on.ask(:new_values)}>"Type something else"</button>
 }
 
-view MissingKey(exception: Exception, on.ask: Question) {
+view MissingKey(exception: Exception, on.ask: Entry) {
   live twin = exception.twin(state.corrected)
 
   key_columns = exception.group.key

@@ -1,7 +1,7 @@
 import test_tabs { BrowserTab, css, role }
 import ./helpers {
-  at_exceptions, corrected_cells, edit_cell, make_table, questions, shown_column, with_customers,
-  with_sample, with_sheet,
+  at_exceptions, corrected_cells, edit_cell, exception_cards, make_table, shown_column,
+  with_customers, with_sample, with_sheet,
 }
 
 with test_tabs
@@ -10,7 +10,7 @@ fn corrections(tab: BrowserTab) -> List<Text> { tab.texts(css(".corrections p"))
 
 test "the split waits until every exception is settled" {
   tab = at_exceptions(with_sample("Tea shop orders"))
-  expect questions(tab) == [
+  expect exception_cards(tab) == [
     "maya@example.com has 2 versions of address",
     "05401 has 2 versions of city",
     "0027 has 2 versions of unit_price",
@@ -28,7 +28,8 @@ test "the split waits until every exception is settled" {
     == ["$1.10 → $11.00", "80 Brighton Ave → 12 Linden St", "Burlingon → Burlington"]
 
   tab.click("Put back row 34, city")
-  expect questions(tab) == ["05401 has 2 versions of city"] and tab.is_disabled("Apply the split")
+  expect exception_cards(tab) == ["05401 has 2 versions of city"]
+    and tab.is_disabled("Apply the split")
 }
 
 test "the rows in question follow the card that she picks, with the odd one first" {
@@ -50,7 +51,7 @@ test "the rarer version can win, and a double click settles only one exception" 
 test "the majority settles them in one step, which Undo takes back" {
   tab = at_exceptions(with_sample("Tea shop orders"))
   tab.click("Go with the majority")
-  expect tab.is_visible("3 cells corrected") and questions(tab) == []
+  expect tab.is_visible("3 cells corrected") and exception_cards(tab) == []
   tab.click("Undo")
   expect tab.is_visible("3 left to settle")
 }
@@ -60,13 +61,13 @@ test "a value of her own goes to all the key's rows" {
   tab.click(css(".exceptions li:last-child button", text: "Type something else"))
   tab.type("unit_price", "$12")
   tab.click("Save")
-  expect tab.is_visible("6 cells corrected") and questions(tab).size == 2
+  expect tab.is_visible("6 cells corrected") and exception_cards(tab).size == 2
 }
 
 test "if both addresses are right, the address belongs to the order" {
   tab = at_exceptions(with_sample("Tea shop orders"))
   tab.click("Nothing's wrong: leave address in orders")
-  expect questions(tab).size == 2 and corrections(tab) == []
+  expect exception_cards(tab).size == 2 and corrections(tab) == []
   tab.click("Back")
   expect tab.texts(css(".cards > li:first-child .chip"))
     == ["order_date ×", "customer_email ×", "address ×"]
@@ -87,15 +88,15 @@ test "two people with one name are separated by a key that's really new" {
   tab.type("student", "Samuel Lee")
   tab.click("Save")
   expect corrections(tab) == ["Sam Lee → Samuel Lee", "Sam Lee → Samuel Lee"]
-  expect not questions(tab).any(question => question.contains("Lee"))
+  expect not exception_cards(tab).any(card => card.contains("Lee"))
 }
 
 test "a missing key is filled in from a row that matches, or its row is emptied" {
   tab = at_exceptions(with_sample("Pottery class bookings"))
-  expect questions(tab)[1] == "A row has class, day and teacher_email but no class_code"
+  expect exception_cards(tab)[1] == "A row has class, day and teacher_email but no class_code"
   tab.click(css(".exceptions li:nth-child(2) button", text: "It's H1"))
   expect corrections(tab) == ["(empty) → H1"]
-  expect questions(tab) == ["Sam Lee has 2 versions of phone"]
+  expect exception_cards(tab) == ["Sam Lee has 2 versions of phone"]
 
   tab.click("Undo")
   tab.click(css(".exceptions li:first-child button", text: "Empty these cells"))
@@ -164,7 +165,8 @@ test "putting a row's key back restores its vote" {
   edit_cell(tab, 10, "zip", "02139")
   expect tab.texts(css(".no-vote")) == ["No vote for row 10, whose key was changed."]
   tab.click("Put back row 10, zip")
-  expect tab.count(css(".no-vote")) == 0 and questions(tab).has("05401 has 2 versions of city")
+  expect tab.count(css(".no-vote")) == 0
+    and exception_cards(tab).has("05401 has 2 versions of city")
 }
 
 test "two rows of seven aren't a majority, and nor are two of four" {
@@ -180,7 +182,7 @@ test "two rows of seven aren't a majority, and nor are two of four" {
   tab.click("Go with the majority")
   expect corrections(tab) == ["5 → 4", "6 → 4", "(empty) → 4", "(empty) → 4"]
   expect tab.is_visible("4 cells corrected")
-  expect questions(tab) == ["A has 6 versions of price", "B has 3 versions of price"]
+  expect exception_cards(tab) == ["A has 6 versions of price", "B has 3 versions of price"]
   expect tab.is_disabled("Apply the split")
 }
 
@@ -204,11 +206,11 @@ test "the majority leaves a card that a placeholder would win, and she can keep 
   tab = with_sheet(phones)
   make_table(tab, "customer", ["phone"])
   tab.click("Check every row")
-  expect questions(tab).size == 4 and tab.is_visible("Settles 2. Empty cells have no vote.")
+  expect exception_cards(tab).size == 4 and tab.is_visible("Settles 2. Empty cells have no vote.")
 
   tab.click("Go with the majority")
   expect corrected_cells(tab) == ["row 9, phone", "row 12, phone"]
-  expect questions(tab) == ["Ada has 2 versions of phone", "Bob has 2 versions of phone"]
+  expect exception_cards(tab) == ["Ada has 2 versions of phone", "Bob has 2 versions of phone"]
 
   (ada, bob) = each(("n/a", "555-0102"), ("555-0101", "-"))
   for kept in [ada, bob] { tab.click("Keep {kept}") }
@@ -220,7 +222,7 @@ test "a card shows four versions and six row numbers, and one majority gets no b
   tab = with_customers(
     "Customer,City{"\nAda,Ayr".repeat(8)}\nAda,Bath\nAda,Cork\nAda,Ely\nAda,Hull\nAda,York"
   )
-  expect questions(tab) == ["Ada has 6 versions of city"]
+  expect exception_cards(tab) == ["Ada has 6 versions of city"]
   expect tab.texts(css(".says b")) == ["Ayr", "Bath", "Cork", "Ely"]
   expect tab.texts(css(".says small"))[0] == "rows 1, 2, 3, 4, 5, 6 and 2 more"
   expect not tab.is_visible("Go with the majority")
@@ -232,13 +234,13 @@ test "a card shows four versions and six row numbers, and one majority gets no b
 test "25 cards are shown, and the rest are counted" {
   rows = List.filled_by(27, at => "\nc{at},Ayr\nc{at},Ely")
   tab = with_customers("Customer,City{rows.join("")}")
-  expect questions(tab).size == 25
+  expect exception_cards(tab).size == 25
   expect tab.screen().contains("There are 2 more.") and tab.is_visible("27 left to settle")
 }
 
 test "she types a missing key that no other row suggests" {
   tab = with_customers("Customer,City\nAda,Ayr\n,Ely")
-  expect questions(tab) == ["A row has city but no customer"]
+  expect exception_cards(tab) == ["A row has city but no customer"]
   expect tab.count(css(".version")) == 1 and tab.count(css(".version button")) == 0
 
   tab.click("Type the key")

@@ -69,7 +69,7 @@ pub fn with_customers(sheet: Str) -> BrowserTab {
   tab
 }
 
-pub fn questions(tab: BrowserTab) -> List<Text> { tab.texts(css(".exceptions > li > h2")) }
+pub fn exception_cards(tab: BrowserTab) -> List<Text> { tab.texts(css(".exceptions > li > h2")) }
 
 pub fn look_alike_cards(tab: BrowserTab) -> List<Text> { tab.texts(css(".look-alikes h3")) }
 

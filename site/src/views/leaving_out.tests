@@ -3,8 +3,8 @@ import csv
 import test_tabs { BrowserTab, css, open_tab, role }
 import ../rules/project { Step }
 import ./helpers {
-  accept_all, at_exceptions, corrected_cells, edit_cell, go_to, look_alike_cards, make_table,
-  questions, shown_column, with_sample, with_sheet,
+  accept_all, at_exceptions, corrected_cells, edit_cell, exception_cards, go_to, look_alike_cards,
+  make_table, shown_column, with_sample, with_sheet,
 }
 
 with test_tabs
@@ -28,7 +28,7 @@ fn tables(tab: BrowserTab) -> List<Text> {
 
 fn exceptions(tab: BrowserTab) -> List<Text> {
   go_to(tab, :exceptions)
-  questions(tab)
+  exception_cards(tab)
 }
 
 // The two scripts, the corrected CSV and the join query.
@@ -118,12 +118,12 @@ test "a column comes back to its place in the main table, with its name, type an
 test "a table stays when it has only its key left" {
   set_time_limit(120s)
   tab = at_exceptions(with_sample("Pottery class bookings"))
-  before = questions(tab)
+  before = exception_cards(tab)
   expect before.size == 3 and before.has("Sam Lee has 2 versions of phone")
 
   leave_out(tab, "Phone")
   expect tables(tab).has("students student")
-  expect exceptions(tab) == before.filter(question => not question.contains("Sam Lee"))
+  expect exceptions(tab) == before.filter(card => not card.contains("Sam Lee"))
   expect tab.texts(css(".exceptions .says small")) == ["row 18", "row 18"]
   expect tab.is_disabled("Apply the split")
 }

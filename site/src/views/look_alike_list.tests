@@ -2,8 +2,8 @@ import test_tabs { BrowserTab, css }
 import ../rules/helpers as sheets { misspelled_customers, near_misses, tea_shop_with_capitals }
 import ../samples/samples { Sample }
 import ./helpers {
-  at_exceptions, corrected_cells, edit_cell, go_to, look_alike_cards, make_table, offers, questions,
-  shown_column, with_customers, with_sample, with_sheet,
+  at_exceptions, corrected_cells, edit_cell, exception_cards, go_to, look_alike_cards, make_table,
+  offers, shown_column, with_customers, with_sample, with_sheet,
 }
 
 with test_tabs
@@ -17,7 +17,9 @@ fn expect_four_cards(tab: BrowserTab) {
     "Ines OBrien looks like Inés O'Brien",
     "SAM LEE looks like Sam Lee",
   ]
-  expect questions(tab) == [] and corrected_cells(tab) == [] and offers(tab) == ["Merges 2 keys"]
+  expect exception_cards(tab) == []
+    and corrected_cells(tab) == []
+    and offers(tab) == ["Merges 2 keys"]
 }
 
 test "a card shows both keys with their rows and values, and doesn't block the split" {
@@ -38,7 +40,7 @@ test "Merge all can raise an exception, in which the moved row has no vote, and 
   tab.click(merge_all)
   expect corrected_cells(tab) == ["row 3, customer", "row 6, customer"] and offers(tab) == []
   expect look_alike_cards(tab) == ["Ada Novk looks like Ada Novak", "SAM LEE looks like Sam Lee"]
-  expect questions(tab) == ["Ada Novak has 2 versions of city"]
+  expect exception_cards(tab) == ["Ada Novak has 2 versions of city"]
   expect tab.texts(css(".no-vote")) == ["No vote for row 3, whose key was changed."]
   expect tab.is_disabled("Apply the split")
 

@@ -1,6 +1,6 @@
 import test_tabs { BrowserTab, css, role }
 import ../rules/helpers as sheets { misspelled_customers }
-import ./helpers { corrected_cells, questions, shown_column, with_customers }
+import ./helpers { corrected_cells, exception_cards, shown_column, with_customers }
 
 with test_tabs
 
@@ -23,12 +23,12 @@ test "a nickname is merged by hand, and its other city is then an exception" {
   expect tab.is_visible("Robert Marsh is written to the 1 row of Bob Marsh.")
   for button in ["Merge", "Check every row"] { tab.click(button) }
   expect corrected_cells(tab) == ["row 10, customer"]
-  expect questions(tab) == ["Robert Marsh has 2 versions of city"]
+  expect exception_cards(tab) == ["Robert Marsh has 2 versions of city"]
   expect tab.texts(css(".exceptions b")) == ["Dallas", "Austin"]
   expect tab.is_disabled("Apply the split")
 
   tab.click("Put back row 10, customer")
-  expect questions(tab) == [] and not tab.is_disabled("Apply the split")
+  expect exception_cards(tab) == [] and not tab.is_disabled("Apply the split")
 }
 
 test "two keys that she called different can be merged, but not a key with itself" {
