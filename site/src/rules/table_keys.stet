@@ -9,7 +9,10 @@ import ./sheet { Row, Sheet, pick }
 // match there have the same number.
 pub data TableKey { cells: Row, gists: Row, rows: List<Size>, values: Set<Int> }
 
-pub fn TableKey.label(self) -> Text { @cells.join(" + ") }
+pub fn TableKey.label(self) -> Text { key_label(@cells) }
+
+// A key's cells, as the page shows them.
+pub fn key_label(cells: [Text]) -> Text { cells.join(" + ") }
 
 // A table's whole keys, each before those that it leads.
 pub fn keys_of(sheet: Sheet, kinds: [Kind], group: Group) -> List<TableKey> {

@@ -1,16 +1,11 @@
-// One exception or one look-alike, with the ways to settle it.
-import ../rules/differences { Difference }
-import ../rules/exceptions { Exception, Version, fill }
-import ../rules/plan { Group }
+// One exception, with the ways to settle it.
+import ../rules/exceptions { Exception, fill }
 import ../rules/sheet { pick }
-import ../rules/table_keys { TableKey }
+import ../rules/table_keys { key_label }
 import ../state
-import ./cells { tint }
+import ./card_parts { Card, VersionLine, row_numbers, spoken, versions_shown }
 import ./column_list { ColumnList }
 import ./values_dialog { ValuesDialog }
-
-const versions_shown = 4
-const row_numbers_shown = 6
 
 // What she's being asked to type.
 type Entry = new_values | new_key(rows: List<Size>)
@@ -21,12 +16,7 @@ pub view ExceptionCard(exception: Exception, is_current: Bool, on.select) {
   table = state.design.table_of(state.plan.find(exception.group.key))
   host = state.design.table_of(state.plan.host(exception.group.key))
 
-  <li
-    class="card tint-{tint(table.color)}"
-    aria-current={is_current}
-    on.click={on.select()}
-    on.focusin={on.select()}
-  >
+  <Card color={table.color} is_current={is_current} on.select={on.select()}>
     <small class="identifier">{table.name}</small>
     if exception.is_keyless() {
       <MissingKey exception={exception} on.ask={@asking = value}/>
@@ -52,7 +42,7 @@ pub view ExceptionCard(exception: Exception, is_current: Bool, on.select) {
       />
       none => {}
     }
-  </li>
+  </Card>
 }
 
 view Disagreement(exception: Exception, on.ask: Entry) {
@@ -63,7 +53,7 @@ view Disagreement(exception: Exception, on.ask: Entry) {
   moved = exception.moved_rows()
 
   <h2>
-    <strong>{exception.key.join(" + ")}</strong>
+    <strong>{key_label(exception.key)}</strong>
     " has {versions.size.with_commas()} versions of "
     <ColumnList columns={exception.columns}/>
   </h2>
@@ -71,7 +61,7 @@ view Disagreement(exception: Exception, on.ask: Entry) {
     <p class="no-vote muted">"No vote for {row_numbers(moved)}, whose key was changed."</p>
   }
   for version in versions[..shown] key version.rows[0] {
-    <VersionLine version={version}>
+    <VersionLine says={spoken(version.values)} rows={version.rows}>
       <button
         class="small ghost"
         aria-label="Give {spoken(version.values)} its own key"
@@ -111,14 +101,14 @@ view MissingKey(exception: Exception, on.ask: Entry) {
       columns={key_columns.filter(column => state.corrected.rows[rows[0]][column].is_empty())}
     />
   </h2>
-  <VersionLine version={exception.versions[0]}>
+  <VersionLine says={spoken(exception.versions[0].values)} rows={rows}>
     if @twin is some(row) {
       <button
         class="small"
         data-tip="Row {row + 1} has these values with that key"
         on.click={state.fix(fill(rows, key_columns, pick(state.written.rows[row], key_columns)))}
       >
-        "It's {pick(state.corrected.rows[row], key_columns).join(" + ")}"
+        "It's {key_label(pick(state.corrected.rows[row], key_columns))}"
       </button>
     }
   </VersionLine>
@@ -126,16 +116,6 @@ view MissingKey(exception: Exception, on.ask: Entry) {
   <button class="link" on.click={state.fix(fill(rows, exception.columns, blanks))}>
     "Empty these cells"
   </button>
-}
-
-view VersionLine(version: Version, children: view()) {
-  <div class="version">
-    <div class="says">
-      <b>{spoken(version.values)}</b>
-      <small class="muted">{row_numbers(version.rows)}</small>
-    </div>
-    children()
-  </div>
 }
 
 view Ask(title: Str, rows: [Size], columns: [Size], is_new_key: Bool = false, on.close) {
@@ -148,68 +128,4 @@ view Ask(title: Str, rows: [Size], columns: [Size], is_new_key: Bool = false, on
     on.save={state.fix(fill(rows, columns, value))}
     on.close={on.close()}
   />
-}
-
-pub view LookAlikeCard(
-  group: Group,
-  leader: TableKey,
-  follower: TableKey,
-  is_current: Bool,
-  on.select,
-) {
-  <li
-    class="card tint-{tint(group.color)}"
-    aria-current={is_current}
-    on.click={on.select()}
-    on.focusin={on.select()}
-  >
-    <h3><strong>{follower.label()}</strong> " looks like " <strong>{leader.label()}</strong></h3>
-    <Spelling group={group} kept={leader} other={follower}/>
-    <Spelling group={group} kept={follower} other={leader}/>
-    <button
-      class="link"
-      aria-label="They're different: {follower.label()} and {leader.label()}"
-      on.click={state.call_different(
-        Difference.between(follower, leader, group.key, state.written)
-      )}
-    >
-      "They're different"
-    </button>
-  </li>
-}
-
-view Spelling(group: Group, kept: TableKey, other: TableKey) {
-  live versions = kept.rows.group_by(row => pick(state.corrected.rows[row], group.members)).keys()
-
-  <div class="version">
-    <div class="says">
-      <b>{kept.label()}</b>
-      for at, values in @versions.first_items(versions_shown) key at {
-        <small>{spoken(values)}</small>
-      }
-      if @versions.size > versions_shown {
-        <small>"and {(@versions.size - versions_shown).with_commas()} more"</small>
-      }
-      <small class="muted">{row_numbers(kept.rows)}</small>
-    </div>
-    <button
-      class="small"
-      aria-label="Keep {kept.label()} over {other.label()}"
-      data-tip="Write this key to {row_numbers(other.rows)}"
-      on.click={state.merge(group.key, Map.of_pairs([(copy other.cells, copy kept.cells)]))}
-    >
-      "Keep this"
-    </button>
-  </div>
-}
-
-fn spoken(values: [Text]) -> Text {
-  values.map(value => if value.is_empty() { Text("(empty)") } else { copy value }).join(" · ")
-}
-
-fn row_numbers(rows: [Size]) -> Text {
-  numbers = rows.sorted().first_items(row_numbers_shown).map(row => "{row + 1}").join(", ")
-  if rows.size == 1 { return "row {numbers}" }
-  if rows.size <= row_numbers_shown { return "rows {numbers}" }
-  "rows {numbers} and {(rows.size - row_numbers_shown).with_commas()} more"
 }

@@ -1,6 +1,7 @@
 // The fourth step, where the rows that contradict the split are settled, and look-alikes merged.
 import icons { Icon }
 import ../rules/exceptions
+import ../rules/table_keys { key_label }
 import ../state
 import ./exception_card { ExceptionCard }
 import ./look_alike_list { LookAlikeGrid, LookAlikeLists }
@@ -86,7 +87,7 @@ view Differences() {
   <h2>"{@listed.size.with_noun("pair", "pairs")} called different"</h2>
   <ul class="differences card">
     for at, difference in @listed key at {
-      pair = "{difference.one.join(" + ")} and {difference.other.join(" + ")}"
+      pair = "{key_label(difference.one)} and {key_label(difference.other)}"
       <li>
         <div>
           <small class="muted">

@@ -3,7 +3,7 @@ import icons { Icon }
 import ../rules/look_alikes { LookAlikes }
 import ../state
 import ./cells { tint }
-import ./exception_card { LookAlikeCard }
+import ./look_alike_card { LookAlikeCard }
 import ./sheet_grid { RowsInQuestion }
 
 const cards_at_a_time = 25
