@@ -99,9 +99,6 @@ pub fn Exception.odd_rows(self) -> List<Size> {
   @versions[if @has_majority() { 1 } else { 0 }..].flat_map(version => copy version.rows)
 }
 
-// Stays the same while the exception lasts, and is no other's.
-pub fn Exception.id(self) -> Text { "{@group.color}:{@rows().min() else 0}" }
-
 // Outer tables come first, since settling an order's customer changes what's known of customers.
 pub fn find_all(stages: Stages, plan: Plan) -> List<Exception> {
   plan.groups.reversed().flat_map(group => find_for(stages, plan, group.key))

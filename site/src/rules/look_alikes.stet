@@ -12,11 +12,6 @@ pub data Pair { leader: Size, follower: Size }
 
 pub data LookAlikes { group: Group, keys: List<TableKey>, pairs: List<Pair> }
 
-// Stays the same while the follower has a card, and is no other card's.
-pub fn LookAlikes.id_of(self, pair: Pair) -> Text {
-  "{@group.color}~{@keys[pair.follower].rows[0]}"
-}
-
 // `answers` are hers about this table, spelled as the sheet is.
 pub fn find(sheet: Sheet, kinds: [Kind], group: Group, answers: [Difference]) -> LookAlikes {
   keys = keys_of(sheet, kinds, group)

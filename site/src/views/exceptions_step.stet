@@ -1,23 +1,23 @@
 // The fourth step, where the rows that contradict the split are settled, and look-alikes merged.
 import icons { Icon }
+import ../rules/card_ids { CardId, exception_id, look_alike_id }
 import ../rules/exceptions
 import ../rules/table_keys { key_label }
 import ../state
 import ./exception_card { ExceptionCard }
-import ./look_alike_list { LookAlikeGrid, LookAlikeLists }
-import ./sheet_grid { ExceptionGrid, SheetGrid }
+import ./look_alike_list { LookAlikeLists }
+import ./sheet_grid { ExceptionGrid, LookAlikeGrid, SheetGrid }
 import ./workbench { NextButton, Workbench }
 
 const cards_shown = 25
 
 pub view ExceptionsStep() {
-  var chosen = ""
+  var chosen: CardId? = none
 
   live open = state.unsettled
-  live card_ids = @open.map(exception => exception.id())
-    + state.alike.flat_map(found => found.pairs.map(pair => found.id_of(pair)))
-  live current_id = if @card_ids.has(@chosen) { @chosen } else { @card_ids.first() else "" }
-  live current = @open.first_where(exception => exception.id() == @current_id).map(it => copy it)
+  live ids = @open.map(exception => exception_id(exception))
+    + state.alike.flat_map(found => found.pairs.map(pair => look_alike_id(found, pair)))
+  live current_id = if @chosen is some(id) and @ids.has(id) { @chosen } else { @ids.first() }
   live clear_count = @open.count(exception => exception.has_majority())
 
   <Workbench
@@ -41,11 +41,11 @@ pub view ExceptionsStep() {
       </div>
     }
     <ul class="exceptions stack" tabindex="-1" hidden={@open.is_empty()}>
-      for exception in @open.first_items(cards_shown) key exception.id() {
+      for exception in @open.first_items(cards_shown) key exception_id(exception) {
         <ExceptionCard
           exception={exception}
-          is_current={@current_id == exception.id()}
-          on.select={@chosen = exception.id()}
+          is_current={@current_id == exception_id(exception)}
+          on.select={@chosen = exception_id(exception)}
         />
       }
     </ul>
@@ -58,11 +58,7 @@ pub view ExceptionsStep() {
     <Differences/>
     <Corrections/>
     view preview() {
-      if @current is some(exception) {
-        <ExceptionGrid key={exception.id()} exception={exception}/>
-      } else {
-        <LookAlikeGrid key={@current_id} id={@current_id}/>
-      }
+      if @current_id is some(id) { <RowsOfCard key={id} id={id}/> }
       <SheetGrid/>
     }
     view next() {
@@ -72,6 +68,20 @@ pub view ExceptionsStep() {
       <NextButton step={:sql} label="Apply the split" disabled={not @open.is_empty()}/>
     }
   </Workbench>
+}
+
+view RowsOfCard(id: CardId) {
+  match id {
+    :exception(_, _) => {
+      exception = state.unsettled.first_where(it => exception_id(it) == id) else return
+      <ExceptionGrid exception={exception}/>
+    }
+    :look_alike(color, _) => {
+      found = state.alike.first_where(it => it.group.color == color) else return
+      pair = found.pairs.first_where(it => look_alike_id(found, it) == id) else return
+      <LookAlikeGrid found={found} pair={pair}/>
+    }
+  }
 }
 
 fn follow_majority() {

@@ -1,17 +1,17 @@
 // Each table's look-alikes on the Exceptions step, and the way back to them.
 import icons { Icon }
+import ../rules/card_ids { CardId, look_alike_id }
 import ../rules/look_alikes { LookAlikes }
 import ../state
 import ./cells { tint }
 import ./look_alike_card { LookAlikeCard }
-import ./sheet_grid { RowsInQuestion }
 
 const cards_at_a_time = 25
 
 // Whether she has come back for the look-alikes, and hasn't yet been shown them.
 var are_wanted = false
 
-pub view LookAlikeLists(current_id: Str, on.select: Text) {
+pub view LookAlikeLists(current_id: CardId?, on.select: CardId) {
   task reveal_if_wanted {
     if not @are_wanted { return }
     @are_wanted = false
@@ -35,7 +35,7 @@ pub view LookAlikeLists(current_id: Str, on.select: Text) {
   </section>
 }
 
-view LookAlikeList(found: LookAlikes, current_id: Str, on.select: Text) {
+view LookAlikeList(found: LookAlikes, current_id: CardId?, on.select: CardId) {
   var shown = cards_at_a_time
 
   live sure = state.sure_merges(found)
@@ -62,8 +62,8 @@ view LookAlikeList(found: LookAlikes, current_id: Str, on.select: Text) {
       </div>
     }
     <ul class="stack" tabindex="-1">
-      for pair in found.pairs.first_items(@shown) key found.id_of(pair) {
-        id = found.id_of(pair)
+      for pair in found.pairs.first_items(@shown) key look_alike_id(found, pair) {
+        id = look_alike_id(found, pair)
         <LookAlikeCard
           group={found.group}
           leader={found.keys[pair.leader]}
@@ -101,16 +101,4 @@ pub view Unanswered() {
       "Go to the look-alikes"
     </button>
   </div>
-}
-
-// The rows of the card that has this id, with the follower's first.
-pub view LookAlikeGrid(id: Str) {
-  for found in state.alike key found.group.color {
-    pair = found.pairs.first_where(it => found.id_of(it) == id) else continue
-    <RowsInQuestion
-      positions={found.keys[pair.follower].rows + found.keys[pair.leader].rows}
-      leading={found.group.columns()}
-      subject="look-alike"
-    />
-  }
 }

@@ -35,6 +35,12 @@ test "a card shows both keys with their rows and values, and doesn't block the s
   expect tab.texts(css(".order .number")) == ["10 rows", "11 rows"]
 }
 
+test "a card shows four versions of a key's other values, and counts the rest" {
+  tab = with_customers("Customer,City\nAda,Ayr\nAda,Bath\nAda,Cork\nAda,Ely\nAda,Hull\nADA,Ayr")
+  expect tab.texts(css(".look-alikes .says > *"))[..7]
+    == ["Ada", "Ayr", "Bath", "Cork", "Ely", "and 1 more", "rows 1, 2, 3, 4, 5"]
+}
+
 test "Merge all can raise an exception, in which the moved row has no vote, and takes one Undo" {
   tab = with_customers(misspelled_customers)
   tab.click(merge_all)

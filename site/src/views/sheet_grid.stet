@@ -2,6 +2,7 @@
 import extra/data_table
 import ../rules/corrections { Fix }
 import ../rules/exceptions { Exception }
+import ../rules/look_alikes { LookAlikes, Pair }
 import ../rules/sheet { Row, pick }
 import ../state
 import ./cells { NumberedRow }
@@ -39,7 +40,16 @@ pub view ExceptionGrid(exception: Exception) {
   />
 }
 
-pub view RowsInQuestion(positions: [Size], leading: [Size], subject: Str) {
+// The rows of one look-alike, with the follower's first.
+pub view LookAlikeGrid(found: LookAlikes, pair: Pair) {
+  <RowsInQuestion
+    positions={found.keys[pair.follower].rows + found.keys[pair.leader].rows}
+    leading={found.group.columns()}
+    subject="look-alike"
+  />
+}
+
+view RowsInQuestion(positions: [Size], leading: [Size], subject: Str) {
   live rows = positions.map(at => numbered_row(at))
   live order = leading + state.kept_columns.filter(column => not leading.has(column))
   live table = data_table.table(@rows, row => "{row.number}", columns_in(@order), is_paged: false)
