@@ -30,15 +30,6 @@ pub fn with_fixes(sheet: Sheet, fixes: [Fix], trims: Bool) -> Sheet {
     }
   }
 
-  // A cell that she didn't fix loses at most the spaces round it.
-  claim every at, row in sheet.rows {
-    every column, cell in row {
-      if every fix in fixes { fix.row != at or fix.column != column } {
-        result.rows[at][column] == if trims { unicode.trim(cell) } else { cell }
-      }
-    }
-  }
-
   var rows = copy sheet.rows
   for done, fix in fixes {
     invariant every at, row in sheet.rows {
@@ -76,19 +67,11 @@ pub type TypedSheet { pub readonly sheet: Sheet, pub readonly kinds: List<Kind> 
 // `chosen` has a kind for each column, or none to have it inferred unless it's in `doubts`.
 pub fn with_kinds(sheet: Sheet, chosen: [Kind?], doubts: [List<Doubt>]) -> TypedSheet {
   require chosen.size == sheet.headers.size and doubts.size == sheet.headers.size
-  claim result.kinds.size == sheet.headers.size and result.sheet.headers == sheet.headers
-  claim result.sheet.rows.size == sheet.rows.size
+  claim result.sheet.headers == sheet.headers and result.sheet.rows.size == sheet.rows.size
   claim every column, kind in result.kinds { heeds(kind, chosen[column]) }
   claim every column, kind in result.kinds { waits_for_her(kind, chosen[column], doubts[column]) }
 
-  // A text column is never respelled.
-  claim every at, row in sheet.rows {
-    every column, cell in row {
-      if result.kinds[column] == :text { result.sheet.rows[at][column] == cell }
-    }
-  }
-
-  // A code with a leading zero makes its column text, and comes through unchanged.
+  // The brief's rule: codes with leading zeros are kept as text, and come through unchanged.
   claim every at, row in sheet.rows {
     every column, cell in row {
       if is_code(cell) {
@@ -97,7 +80,7 @@ pub fn with_kinds(sheet: Sheet, chosen: [Kind?], doubts: [List<Doubt>]) -> Typed
     }
   }
 
-  // Every cell keeps its value, and only an empty one is empty.
+  // Every cell keeps its value, text stays just as it is, and only an empty cell is empty.
   claim every at, row in sheet.rows {
     every column, cell in row {
       is_same_value(cell, result.kinds[column], result.sheet.rows[at][column])

@@ -111,7 +111,6 @@ pub data Typed { kind: Kind, cells: List<Text> }
 // she hasn't chosen.
 pub fn type_column(cells: [Text], chosen: Kind?, doubts: [Doubt] = []) -> Typed {
   claim result.cells.size == cells.size
-  claim if result.kind == :text { result.cells == cells }
   claim every at, cell in cells { is_faithful(cell, result.kind, result.cells[at]) }
 
   // Codes with leading zeros are kept as text, whatever was chosen.

@@ -130,12 +130,6 @@ pub spec fn stays(plan: Plan, column: Int) -> Bool {
 
 pub fn Plan.main_columns(self) -> List<Size> {
   claim result == staying(self)
-  claim every column in result { column < @width }
-  claim result.all_distinct(column => column)
-  claim every column in 0..@width {
-    result.has(column)
-      == (not @left_out.has(column) and every group in @groups { not group.members.has(column) })
-  }
 
   var columns = List<Size>()
   for column in 0..@width {

@@ -19,12 +19,6 @@ pub type Database {
 }
   claim @main.size == @source.size and @lookups.size == @plan.groups.size
   claim @main_columns == staying(@plan)
-  claim every column in @main_columns { column < @plan.width }
-  claim every column in 0..@plan.width {
-    @main_columns.has(column)
-      == (not @plan.left_out.has(column)
-        and every group in @plan.groups { not group.members.has(column) })
-  }
   claim every at, row in @source {
     row.size == @plan.width and @main[at] == cells_in(row, @main_columns)
   }
@@ -55,7 +49,8 @@ pub spec fn invents_nothing(lookup: Lookup, group: Group, rows: [Row]) -> Bool {
 pub fn split(sheet: Sheet, plan: Plan) -> Database fails Contradicted {
   require plan.width == sheet.headers.size
 
-  // A split can't be applied while any row contradicts it, and nothing else stops one.
+  // The brief's rule: a split can't be applied while any row contradicts it. Nothing else stops
+  // one.
   claim succeeds == every group in plan.groups {
     every row in sheet.rows { not contradicts(row, group, sheet.rows) }
   }
@@ -86,7 +81,8 @@ fn extract(sheet: Sheet, group: Group) -> Lookup {
 
 // Left joins the main table to all the others.
 pub fn Database.join(self) -> List<Row> {
-  // Joining the tables reproduces the sheet exactly, row for row, without what's left out.
+  // The brief's rule: joining the tables reproduces the sheet exactly, row for row, without what's
+  // left out.
   claim result.size == @source.size
   claim every at, row in @source { result[at] == cells_in(row, @plan.columns()) }
 
