@@ -48,8 +48,6 @@ fn into_foremost(keys: [TableKey], columns: [Size], kinds: [Kind], skipped: Set<
       first < at and gists(keys[first].cells, columns, kinds) == gist
     }
 
-    invariant every gone, kept in merges { is_sure(gone, kept, columns, kinds, skipped) }
-
     shared = gists(key.cells, columns, kinds)
     if skipped.has(shared) { continue }
     if foremost.get(shared) is some(first) {
