@@ -1,6 +1,8 @@
 import random
 import test_tabs { BrowserTab, css, open_tab, role }
-import ./views/helpers { accept_all, at_exceptions, go_to, with_sample, with_sheet }
+import ./views/helpers {
+  accept_all, at_exceptions, exception_cards, go_to, with_sample, with_sheet,
+}
 
 with test_tabs
 
@@ -162,4 +164,37 @@ test "Undo goes back 200 decisions" {
 
   for _ in 0..200 { tab.click("Undo") }
   expect tab.value("Name of Qty") == "q1" and tab.is_disabled("Undo")
+}
+
+test "the example in README.md runs as shown" {
+  tab = with_sheet("""
+    Customer,Zip,Product,Price,Qty
+    Ada,02134,Tea,4.50,2
+    Bob,10001,Tea,4.50,1
+    Ada,02134,Jam,3.00,1
+    Cy,60614,Jam,3.00,3
+    Bob,10001,Oats,2.25,2
+    Ada,02143,Oats,2.25,4
+    """)
+  expect tab.is_visible("Stays text, so 02134 keeps its leading zero.")
+  accept_all(tab)
+  tab.click("Check every row")
+  expect exception_cards(tab) == ["Ada has 2 versions of zip"]
+  tab.click(css(".version:has([aria-label='Keep 02134']) button", text: "Keep this"))
+  tab.click("Apply the split")
+  expect tab.texts(css(".order code")) == ["products", "customers", "records"]
+
+  tables = ["products", "customers", "records"].map(name => {
+    tab.click(role(:tab, name))
+    tab.texts(css(".cells :is(th, td)")).join(" ")
+  })
+
+  expect tables == [
+    "product price Tea 4.50 Jam 3.00 Oats 2.25",
+    "customer zip Ada 02134 Bob 10001 Cy 60614",
+    "id customer product qty 1 Ada Tea 2 2 Bob Tea 1 3 Ada Jam 1 4 Cy Jam 3 5 Bob Oats 2 6 Ada Oats 4",
+  ]
+
+  tab.click("Download")
+  expect tab.downloads()[0].name == "tables.sql"
 }
