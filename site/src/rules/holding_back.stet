@@ -1,4 +1,5 @@
-// Changes a sheet's cells, and holds back as text any column whose other cells that would harm.
+// Makes a change to some cells. If a column's other cells would then mean something else, the
+// column is held back as text until she chooses its type.
 import unicode
 import ./corrections { Fix, with_fixes }
 import ./kinds { Doubt, Kind, Typed, turns_round, type_column }
